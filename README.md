@@ -1,0 +1,3 @@
+# leaves
+
+Separates a nested value into flat leaves and a reusable shape.
