@@ -1,0 +1,175 @@
+// Discrete values, and the map keys that are made of them. Both have one fixed order.
+part of leaves
+
+import json
+import type_parts { Nothing, Unmet }
+
+// A Bool, an integer or a text. It's a record because a variant can't be Ordered.
+pub type Scalar { kind: u8, number: i128 = 0, words: Text = "" }
+Scalar is Ordered
+
+const bool_kind: u8 = 0
+const integer_kind: u8 = 1
+const text_kind: u8 = 2
+
+pub fn Scalar.of_bool(flag: Bool) -> Scalar {
+  Scalar { kind: bool_kind, number: if flag { 1 } else { 0 } }
+}
+
+pub fn Scalar.of_integer(number: i128) -> Scalar { Scalar { kind: integer_kind, number } }
+pub fn Scalar.of_text(words: Str) -> Scalar { Scalar { kind: text_kind, words } }
+
+pub fn Scalar.as_bool(self) -> Bool? {
+  if @kind == bool_kind { @number == 1 } else { none }
+}
+
+pub fn Scalar.as_integer(self) -> i128? {
+  if @kind == integer_kind { @number } else { none }
+}
+
+pub fn Scalar.as_text(self) -> Str? {
+  if @kind == text_kind { @words } else { none }
+}
+
+Scalar is Shown {
+  fn text(self) -> Text {
+    if @as_bool() is some(flag) { return "{flag}" }
+    if @as_integer() is some(number) { return "{number}" }
+    json.quote(@words)
+  }
+}
+
+// A type whose values are Scalars. Different values must give different Scalars, and `from_scalar`
+// must undo `to_scalar`.
+pub trait Discrete: Owned {
+  to_scalar(self) -> Scalar uses nothing
+  from_scalar(scalar: Scalar) -> Self? uses nothing
+}
+
+pub Bool is Discrete {
+  fn to_scalar(self) -> Scalar { Scalar.of_bool(self) }
+  fn from_scalar(scalar: Scalar) -> Bool? { scalar.as_bool() }
+}
+
+pub Text is Discrete {
+  fn to_scalar(self) -> Scalar { Scalar.of_text(self) }
+  fn from_scalar(scalar: Scalar) -> Text? { scalar.as_text() }
+}
+
+pub Int is Discrete {
+  fn to_scalar(self) -> Scalar { Scalar.of_integer(self) }
+  fn from_scalar(scalar: Scalar) -> Int? { Int.of(try scalar.as_integer()) }
+}
+
+pub i8 is Discrete {
+  fn to_scalar(self) -> Scalar { Scalar.of_integer(self) }
+  fn from_scalar(scalar: Scalar) -> i8? { i8.of(try scalar.as_integer()) }
+}
+
+pub i16 is Discrete {
+  fn to_scalar(self) -> Scalar { Scalar.of_integer(self) }
+  fn from_scalar(scalar: Scalar) -> i16? { i16.of(try scalar.as_integer()) }
+}
+
+pub i32 is Discrete {
+  fn to_scalar(self) -> Scalar { Scalar.of_integer(self) }
+  fn from_scalar(scalar: Scalar) -> i32? { i32.of(try scalar.as_integer()) }
+}
+
+pub u8 is Discrete {
+  fn to_scalar(self) -> Scalar { Scalar.of_integer(self) }
+  fn from_scalar(scalar: Scalar) -> u8? { u8.of(try scalar.as_integer()) }
+}
+
+pub u16 is Discrete {
+  fn to_scalar(self) -> Scalar { Scalar.of_integer(self) }
+  fn from_scalar(scalar: Scalar) -> u16? { u16.of(try scalar.as_integer()) }
+}
+
+pub u32 is Discrete {
+  fn to_scalar(self) -> Scalar { Scalar.of_integer(self) }
+  fn from_scalar(scalar: Scalar) -> u32? { u32.of(try scalar.as_integer()) }
+}
+
+pub u64 is Discrete {
+  fn to_scalar(self) -> Scalar { Scalar.of_integer(self) }
+  fn from_scalar(scalar: Scalar) -> u64? { u64.of(try scalar.as_integer()) }
+}
+
+// A map's key, whatever its type was. A tuple or a record has a part for each of its fields.
+pub data MapKey { parts: List<Scalar> }
+MapKey is Ordered
+
+MapKey is Shown {
+  fn text(self) -> Text {
+    if @parts is [only] { "{only}" } else { "({@parts.map(each => "{each}").join(", ")})" }
+  }
+}
+
+pub fn MapKey.of<K: AsKey>(key: K) -> MapKey {
+  var parts = List<Scalar>()
+  key.write_key(edit parts)
+  MapKey { parts }
+}
+
+// Returns none unless this is the key of some K.
+pub fn MapKey.to<K: AsKey>(self) -> K? {
+  var used: Size = 0
+  key = try K.read_key(@parts, edit used)
+  if used == @parts.size { key } else { none }
+}
+
+// A type that can be the key of a tree's map: a Discrete type, a variant whose cases hold nothing,
+// or a tuple, a record or a distinct type made of those.
+pub trait AsKey: Owned reads, builds {
+  write_key(self, edit parts: List<Scalar>) uses nothing
+  read_key(parts: [Scalar], edit used: Size) -> Self? uses nothing
+}
+
+every Discrete is AsKey {
+  fn write_key(self, edit parts: List<Scalar>) { parts.push(@to_scalar()) }
+
+  fn read_key(parts: [Scalar], edit used: Size) -> Self? {
+    scalar = try parts.get(used)
+    used += 1
+    Self.from_scalar(scalar)
+  }
+}
+
+every variant of Nothing is AsKey {
+  fn write_key(self, edit parts: List<Scalar>) {
+    match self {
+      for case(_) => parts.push(Scalar.of_text(case.name))
+    }
+  }
+
+  fn read_key(parts: [Scalar], edit used: Size) -> Self? {
+    name = try parts.get(used)?.as_text()
+    used += 1
+    for case in Self {
+      if case.name == name { return case { for _ => never } }
+    }
+
+    none
+  }
+}
+
+every record of AsKey is AsKey {
+  fn write_key(self, edit parts: List<Scalar>) {
+    for field in Self { self[field].write_key(edit parts) }
+  }
+
+  fn read_key(parts: [Scalar], edit used: Size) -> Self? {
+    Self { for _field<F> => try F.read_key(parts, edit used) } catch Unmet(_) { return none }
+  }
+}
+
+every wrapper of AsKey is AsKey {
+  fn write_key(self, edit parts: List<Scalar>) {
+    for inner in Self { self[inner].write_key(edit parts) }
+  }
+
+  fn read_key(parts: [Scalar], edit used: Size) -> Self? {
+    Self { for _inner<F> => try F.read_key(parts, edit used) } catch Unmet(_) { return none }
+  }
+}

@@ -1,0 +1,28 @@
+import leaves { MapKey }
+
+type Species = oxygen | argon
+type Floor = Int where 0 <= it <= 9
+data Site { species: Species, floor: Floor, cell: (Int, u64), name: Text, is_open: Bool }
+
+test "a key reads back" (site: Site) { expect MapKey.of(site).to<Site>() == site }
+
+test "keys are ordered as their values are" (a: (Bool, Int, Text), b: (Bool, Int, Text)) {
+  expect (MapKey.of(a) < MapKey.of(b)) == (a < b)
+  expect (MapKey.of(a) == MapKey.of(b)) == (a == b)
+}
+
+test "a key isn't read as a type that it doesn't fit" {
+  expect MapKey.of(1).to<Bool>() is none
+  expect MapKey.of(1).to<Text>() is none
+  expect MapKey.of(256).to<u8>() is none
+  expect MapKey.of(10).to<Floor>() is none
+  expect MapKey.of(1).to<(Int, Int)>() is none
+  expect MapKey.of((1, 2)).to<Int>() is none
+  expect MapKey.of<Text>("neon").to<Species>() is none
+}
+
+test "a key prints as it's written" {
+  expect "{MapKey.of(-3)}" == "-3"
+  expect "{MapKey.of<Text>("a\"b")}" == `"a\"b"`
+  expect "{MapKey.of((Species.argon, true))}" == `("argon", true)`
+}
