@@ -3,4 +3,4 @@
 
 pub module
 
-part keys
+part keys, tree, laws

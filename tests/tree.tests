@@ -1,0 +1,26 @@
+import leaves { DuplicateField, Tree }
+import random
+
+test "lists, records and maps print differently, even when they're empty" {
+  tree = Tree<Int>.record([
+    ("z", Tree.list_of_leaves([1, 2])),
+    ("a", Tree.map(Map.of_pairs([(10, Tree.leaf(3)), (9, Tree.leaf(4))]))),
+    ("empty", Tree.list([Tree.list([]), Tree.record([]), Tree.map(Map<Text, Tree<Int>>())])),
+  ])
+
+  expect "{tree}" == `(z: [1, 2], a: {9: 4, 10: 3}, empty: [[], (), {}])`
+}
+
+test "a record can't have a field twice" {
+  expect Tree<Int>.record([("x", :leaf(1)), ("x", :leaf(2))]) fails DuplicateField { name: "x" }
+}
+
+test "the order of insertion makes no difference" (entries: Map<Text, Int>, seed: u64) {
+  pairs = entries.map((key, value) => (key, Tree.leaf(value)))
+  var shuffled = copy pairs, rng = random.new(seed)
+  rng.shuffle(edit shuffled)
+
+  tree = Tree.map(Map.of_pairs(shuffled))
+  expect tree == Tree.map(Map.of_pairs(pairs))
+  expect tree.children() == entries.keys().sorted().map(key => Tree.leaf(entries[key]))
+}

@@ -1,0 +1,128 @@
+// Trees, and the ways to build, read and print one.
+part of leaves
+
+// A nested value with leaves of type T. It never changes, and its copies share their branches.
+pub type Tree<T: Owned + Copy> = leaf(T) | branch(Frozen<Branch<T>>)
+
+pub type Branch<T: Owned + Copy> { pub readonly node: Node, pub readonly children: List<Tree<T>> }
+  claim @node is not :leaf and @node.child_count() == @children.size
+  claim @node.has_keys_in_order()
+
+Branch is Equal
+
+// What a tree is at its top, without the values inside.
+pub type Node =
+  | leaf
+  | list(Size)
+  | record(Frozen<List<Text>>)  // The names of its fields, in the order that they were given.
+  | map(Frozen<List<MapKey>>)   // Its keys, in ascending order.
+
+pub fn Node.child_count(self) -> Size {
+  match self {
+    :leaf => 0
+    :list(size) => size
+    :record(names) => names.size
+    :map(keys) => keys.size
+  }
+}
+
+pub spec fn Node.has_keys_in_order(self) -> Bool {
+  if self is :map(keys) { keys.strictly_sorted((a, b) => a < b) } else { true }
+}
+
+pub data DuplicateField { name: Text }
+
+DuplicateField is Shown {
+  fn text(self) -> Text { "the record has two fields named {json.quote(@name)}" }
+}
+
+fn branch_of<T: Owned + Copy>(take node: Node, take children: List<Tree<T>>) -> Tree<T> {
+  proved require node is not :leaf and node.child_count() == children.size
+  proved require node.has_keys_in_order()
+
+  :branch(Frozen.of(Branch { node, children }))
+}
+
+pub fn Tree.list(take items: List<Tree<T>>) -> Tree<T> { branch_of(:list(items.size), items) }
+
+pub fn Tree.list_of_leaves(values: [T]) -> Tree<T> {
+  Tree.list(values.map(value => Tree<T>.leaf(value)))
+}
+
+// Fields keep the order that they're given in, which is part of the record's shape.
+pub fn Tree.record(fields: [(Str, Tree<T>)]) -> Tree<T> fails DuplicateField {
+  var seen = Set<Text>()
+  for (name, _) in fields {
+    if not seen.add(name) { fail DuplicateField { name } }
+  }
+
+  names = fields.map(field => copy field.0)
+  branch_of(:record(Frozen.of(names)), fields.map(field => field.1))
+}
+
+// Entries are put in the order of their keys.
+pub fn Tree.map<T: Owned + Copy, K: Key + AsKey>(entries: Map<K, Tree<T>>) -> Tree<T> {
+  var by_key = Map<MapKey, Tree<T>>()
+  for key, child in entries {
+    if by_key.put(MapKey.of(key), child) is not none {
+      panic("two different keys were written as the same MapKey")
+    }
+  }
+
+  in_key_order(by_key)
+}
+
+fn in_key_order<T: Owned + Copy>(entries: Map<MapKey, Tree<T>>) -> Tree<T> {
+  claim result.node() is :map(keys) and keys.size == entries.size
+  claim if result is :branch(branch) and branch.node is :map(keys) {
+    every i, key in keys {
+      entries.has(key) and identical(branch.children[i], entries[key])
+    }
+  }
+
+  keys = sorted_keys(entries)
+  children = keys.map(key => entries[key])
+  branch_of(:map(Frozen.of(keys)), children)
+}
+
+fn sorted_keys<V>(entries: Map<MapKey, V>) -> List<MapKey> {
+  claim is_permutation(result, entries.keys())
+  claim result.strictly_sorted((a, b) => a < b)
+
+  entries.keys().sorted()
+}
+
+pub fn Tree.node(self) -> Node {
+  match self {
+    :leaf(_) => :leaf
+    :branch(branch) => branch.node
+  }
+}
+
+// The trees directly inside this one, in leaf order.
+pub fn Tree.children(self) -> [Tree<T>] {
+  match self {
+    :leaf(_) => []
+    :branch(branch) => branch.children
+  }
+}
+
+Tree<T: Owned + Copy + Shown> is Shown {
+  fn text(self) -> Text { @written(value => "{value}") }
+}
+
+fn Tree.written(self, write_leaf: fn(T) -> Text) -> Text {
+  if self is :leaf(value) { return write_leaf(value) }
+
+  items = @children().map(child => child.written(write_leaf))
+  match @node() {
+    :leaf => never
+    :list(_) => "[{items.join(", ")}]"
+    :record(names) => "({labeled(names, items)})"
+    :map(keys) => "\{{labeled(keys, items)}}"
+  }
+}
+
+fn labeled<L: Shown>(labels: [L], items: [Text]) -> Text {
+  List.filled_by(items.size, i => "{labels[i]}: {items[i]}").join(", ")
+}
