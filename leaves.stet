@@ -3,4 +3,4 @@
 
 pub module
 
-part keys, tree, laws
+part keys, tree, shape, laws
