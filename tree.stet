@@ -118,7 +118,7 @@ fn Tree.written(self, write_leaf: fn(T) -> Text) -> Text {
   match @node() {
     :leaf => never
     :list(_) => "[{items.join(", ")}]"
-    :record(names) => "({labeled(names, items)})"
+    :record(names) => "({labeled(names.map(name => field_text(name)), items)})"
     :map(keys) => "\{{labeled(keys, items)}}"
   }
 }

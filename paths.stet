@@ -1,0 +1,75 @@
+// Paths, which name places in a tree.
+part of leaves
+
+pub type Step = index(Size) | field(Text) | key(MapKey)
+
+// The steps from the top of a tree. It prints as in `$.bodies[2]["mass"]`, where `$` is the top.
+pub data TreePath { steps: List<Step> = [] }
+
+Step is Shown {
+  fn text(self) -> Text {
+    match self {
+      :index(index) => "[{index}]"
+      :field(name) => ".{field_text(name)}"
+      :key(key) => "[{key}]"
+    }
+  }
+}
+
+TreePath is Shown {
+  fn text(self) -> Text { "${@steps.map(step => "{step}").join("")}" }
+}
+
+// Quotes a name that could be misread, such as "a.b".
+fn field_text(name: Str) -> Text {
+  is_word = not name.is_empty() and name.bytes.all(c => c.is_letter() or c.is_digit() or c == '_')
+  if is_word { name } else { json.quote(name) }
+}
+
+// The step that leads to the child at this position.
+pub fn Node.step(self, position: Size) -> Step {
+  require position < @child_count()
+
+  match self {
+    :leaf => never
+    :list(_) => :index(position)
+    :record(names) => :field(names[position])
+    :map(keys) => :key(keys[position])
+  }
+}
+
+fn Node.position(self, step: Step) -> Int? {
+  match step {
+    :index(index) => if self is :list(size) and index < size { index } else { none }
+    :field(name) => if self is :record(names) { names.find(name) } else { none }
+    :key(key) => {
+      :map(keys) = self else return none
+      position = keys.partition_point(each => each < key)
+      if keys.get(position) == key { position } else { none }
+    }
+  }
+}
+
+// The part of this tree that a path leads to, if there is one.
+pub fn Tree.at(self, path: TreePath) -> Tree<T>? {
+  var tree = self
+  for step in path.steps { tree = tree.children()[try tree.node().position(step)] }
+  tree
+}
+
+// The path of each leaf, in leaf order.
+pub fn Shape.paths(self) -> List<TreePath> {
+  var here = TreePath {}, paths = List<TreePath>()
+  @skeleton.add_paths_to(edit paths, edit here)
+  paths
+}
+
+fn Tree.add_paths_to(self, edit paths: List<TreePath>, edit here: TreePath) {
+  :branch(branch) = self else return paths.push(here)
+
+  for position, child in branch.children {
+    here.steps.push(branch.node.step(position))
+    child.add_paths_to(edit paths, edit here)
+    here.steps.pop()
+  }
+}

@@ -1,0 +1,24 @@
+import leaves { MapKey, Tree, TreePath }
+import ./model { Model, record }
+
+test "each leaf has a path that leads to it" (sample: Model) {
+  tree = sample.tree()
+  paths = tree.shape().paths()
+  expect paths.map(path => "{path}") == sample.leaves().map(leaf => leaf.0)
+  for i, value in tree.leaves() { expect tree.at(paths[i]) == Tree.leaf(value) }
+}
+
+test "a path that isn't in the tree leads nowhere" {
+  gases = Tree.map(Map.of_pairs([(1, Tree.leaf(5)), (3, Tree.leaf(6))]))
+  tree = Tree.list([gases])
+  expect tree.at(TreePath { steps: [:index(0)] }) == gases
+  expect tree.at(TreePath { steps: [:index(1)] }) is none
+  expect tree.at(TreePath { steps: [:field("x")] }) is none
+  expect tree.at(TreePath { steps: [:index(0), :index(1)] }) is none
+  expect tree.at(TreePath { steps: [:index(0), :key(MapKey.of(each(0, 2, 4)))] }) is none
+}
+
+test "a field whose name could be misread is quoted" {
+  shape = record<Int>([("a.b", :leaf(1)), ("", :leaf(2))]).shape()
+  expect shape.paths().map(path => "{path}") == [`$."a.b"`, `$.""`]
+}
