@@ -3,4 +3,4 @@
 
 pub module
 
-part keys, tree, shape, paths, laws
+part keys, tree, shape, paths, mismatch, laws

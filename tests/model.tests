@@ -1,5 +1,5 @@
 // A slow, plain version of a tree, which tests can generate and check the package against.
-import leaves { Tree }
+import leaves { Mismatch, Tree }
 
 // There are few keys, so that two generated trees often have the same ones.
 pub type Name = u8 where it <= 3
@@ -45,4 +45,50 @@ pub fn Model.graft(self, grow: fn(Int) -> Model) -> Model {
     :record(fields) => :record(Map.of_pairs(fields.map((name, field) => (name, field.graft(grow)))))
     :map(entries) => :map(Map.of_pairs(entries.map((key, value) => (key, value.graft(grow)))))
   }
+}
+
+// Puts `other` in place of the part that `route` picks, which makes a tree that nearly fits.
+pub fn Model.with_part(self, route: [u8], other: Model) -> Model {
+  if route.is_empty() or @children().is_empty() { return other }
+
+  at = Int(route[0]) % @children().size
+  var changed = copy self
+  match edit changed {
+    :leaf(_) => {}
+    :list(items) => items[at] = items[at].with_part(route[1..], other)
+    :record(entries) | :map(entries) =>
+      entries.value_at(at) = entries.value_at(at).with_part(route[1..], other)
+  }
+
+  changed
+}
+
+// Each node's path and what's there, with every container listed before its contents.
+pub fn Model.outline(self, path: Str = "$") -> List<(Text, Text)> {
+  kind = match self {
+    :leaf(_) => return [(path, "leaf")]
+    :list(_) => "list"
+    :record(_) => "record"
+    :map(_) => "map"
+  }
+
+  var lines: List<(Text, Text)> = [(path, "{kind} {@children().map(child => child.0)}")]
+  for (step, child) in @children() { lines.append(child.outline(path + step)) }
+  lines
+}
+
+pub fn Model.first_difference(self, other: Model) -> Text? {
+  theirs = other.outline()
+  @outline().first_where(line => not theirs.has(line))?.0
+}
+
+// The path at which a call is refused, if it is.
+pub fn refused_at(call: fn() fails Mismatch) -> Text? {
+  call() catch mismatch { return "{mismatch.path}" }
+  none
+}
+
+pub fn refusal(call: fn() fails Mismatch) -> Text? {
+  call() catch mismatch { return "{mismatch}" }
+  none
 }

@@ -1,0 +1,101 @@
+// Finding the first place where two shapes disagree, and saying how.
+part of leaves
+
+// The first place in leaf order where a tree doesn't fit. A container comes before its contents.
+pub data Mismatch { path: TreePath, expected: Node, found: Node }
+
+// Whether following `steps` through both trees leads to these two different nodes, and the trees
+// agree everywhere before that.
+pub spec fn first_disagree_at<A: Owned + Copy, B: Owned + Copy>(
+  a: Tree<A>,
+  b: Tree<B>,
+  steps: [Step],
+  expected: Node,
+  found: Node,
+) -> Bool {
+  if steps.size == 0 {
+    return expected == a.node() and found == b.node() and a.node() != b.node()
+  }
+
+  a is :branch(mine)
+    and b is :branch(theirs)
+    and mine.node == theirs.node
+    and any at, child in mine.children {
+      steps[0] == mine.node.step(at)
+        and (every i in 0..at { same_shape(mine.children[i], theirs.children[i]) })
+        and first_disagree_at(child, theirs.children[at], steps[1..], expected, found)
+    }
+}
+
+pub spec fn Mismatch.is_first_between<A: Owned + Copy, B: Owned + Copy>(
+  self,
+  a: Tree<A>,
+  b: Tree<B>,
+) -> Bool {
+  first_disagree_at(a, b, @path.steps, @expected, @found)
+}
+
+// Fails unless the tree has exactly this shape.
+pub fn Shape.check<T: Owned + Copy>(self, tree: Tree<T>) fails Mismatch {
+  claim succeeds == @describes(tree)
+  claim if fails mismatch { mismatch.is_first_between(@skeleton, tree) }
+
+  if first_mismatch(@skeleton, tree) is some(mismatch) { fail mismatch }
+}
+
+fn first_mismatch<A: Owned + Copy, B: Owned + Copy>(a: Tree<A>, b: Tree<B>) -> Mismatch? {
+  claim (result is none) == same_shape(a, b)
+  claim if result is some(mismatch) { mismatch.is_first_between(a, b) }
+
+  if a is :branch(mine) and b is :branch(theirs) and mine.node == theirs.node {
+    for at, child in mine.children {
+      invariant every i in 0..at { same_shape(mine.children[i], theirs.children[i]) }
+
+      if first_mismatch(child, theirs.children[at]) is some(mismatch) {
+        return mismatch.under(mine.node.step(at))
+      }
+    }
+
+    return none
+  }
+
+  if a is :leaf(_) and b is :leaf(_) { return none }
+  Mismatch { path: TreePath {}, expected: a.node(), found: b.node() }
+}
+
+// The same mismatch, as it's seen from one level up.
+fn Mismatch.under(take self, take step: Step) -> Mismatch {
+  var mismatch = self
+  mismatch.path.steps.insert(0, step)
+  mismatch
+}
+
+Mismatch is Shown {
+  fn text(self) -> Text { "at {@path}: {difference_text(@expected, @found)}" }
+}
+
+// A map can be huge, so this names one key that differs and doesn't list them all.
+fn difference_text(expected: Node, found: Node) -> Text {
+  if expected is :map(wanted) and found is :map(keys) {
+    if first_absent(wanted, keys) is some(key) { return "the key {key} is missing" }
+    if first_absent(keys, wanted) is some(key) { return "the key {key} wasn't expected" }
+  }
+
+  "expected {expected}, but found {found}"
+}
+
+fn first_absent(keys: [MapKey], others: [MapKey]) -> MapKey? {
+  present = Set.of(others)
+  keys.first_where(key => not present.has(key))
+}
+
+Node is Shown {
+  fn text(self) -> Text {
+    match self {
+      :leaf => "a leaf"
+      :list(size) => "a list of {size}"
+      :record(names) => "a record ({names.map(name => field_text(name)).join(", ")})"
+      :map(keys) => "a map with {keys.size.with_noun("key", "keys")}"
+    }
+  }
+}
