@@ -3,4 +3,4 @@
 
 pub module
 
-part keys, tree, shape, paths, mismatch, laws
+part keys, tree, shape, paths, mismatch, stretch, laws

@@ -9,6 +9,7 @@ pub data Mismatch { path: TreePath, expected: Node, found: Node }
 pub spec fn first_disagree_at<A: Owned + Copy, B: Owned + Copy>(
   a: Tree<A>,
   b: Tree<B>,
+  fit: Fit,
   steps: [Step],
   expected: Node,
   found: Node,
@@ -22,8 +23,8 @@ pub spec fn first_disagree_at<A: Owned + Copy, B: Owned + Copy>(
     and mine.node == theirs.node
     and any at, child in mine.children {
       steps[0] == mine.node.step(at)
-        and (every i in 0..at { same_shape(mine.children[i], theirs.children[i]) })
-        and first_disagree_at(child, theirs.children[at], steps[1..], expected, found)
+        and (every i in 0..at { fits(mine.children[i], theirs.children[i], fit) })
+        and first_disagree_at(child, theirs.children[at], fit, steps[1..], expected, found)
     }
 }
 
@@ -31,27 +32,28 @@ pub spec fn Mismatch.is_first_between<A: Owned + Copy, B: Owned + Copy>(
   self,
   a: Tree<A>,
   b: Tree<B>,
+  fit: Fit,
 ) -> Bool {
-  first_disagree_at(a, b, @path.steps, @expected, @found)
+  first_disagree_at(a, b, fit, @path.steps, @expected, @found)
 }
 
 // Fails unless the tree has exactly this shape.
 pub fn Shape.check<T: Owned + Copy>(self, tree: Tree<T>) fails Mismatch {
   claim succeeds == @describes(tree)
-  claim if fails mismatch { mismatch.is_first_between(@skeleton, tree) }
+  claim if fails mismatch { mismatch.is_first_between(@skeleton, tree, :exact) }
 
-  if first_mismatch(@skeleton, tree) is some(mismatch) { fail mismatch }
+  if first_mismatch(@skeleton, tree, :exact) is some(mismatch) { fail mismatch }
 }
 
-fn first_mismatch<A: Owned + Copy, B: Owned + Copy>(a: Tree<A>, b: Tree<B>) -> Mismatch? {
-  claim (result is none) == same_shape(a, b)
-  claim if result is some(mismatch) { mismatch.is_first_between(a, b) }
+fn first_mismatch<A: Owned + Copy, B: Owned + Copy>(a: Tree<A>, b: Tree<B>, fit: Fit) -> Mismatch? {
+  claim (result is none) == fits(a, b, fit)
+  claim if result is some(mismatch) { mismatch.is_first_between(a, b, fit) }
 
   if a is :branch(mine) and b is :branch(theirs) and mine.node == theirs.node {
     for at, child in mine.children {
-      invariant every i in 0..at { same_shape(mine.children[i], theirs.children[i]) }
+      invariant every i in 0..at { fits(mine.children[i], theirs.children[i], fit) }
 
-      if first_mismatch(child, theirs.children[at]) is some(mismatch) {
+      if first_mismatch(child, theirs.children[at], fit) is some(mismatch) {
         return mismatch.under(mine.node.step(at))
       }
     }
@@ -59,7 +61,7 @@ fn first_mismatch<A: Owned + Copy, B: Owned + Copy>(a: Tree<A>, b: Tree<B>) -> M
     return none
   }
 
-  if a is :leaf(_) and b is :leaf(_) { return none }
+  if a is :leaf(_) and (fit is :prefix or b is :leaf(_)) { return none }
   Mismatch { path: TreePath {}, expected: a.node(), found: b.node() }
 }
 

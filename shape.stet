@@ -27,14 +27,21 @@ pub spec fn Tree.leaf_list(self) -> [T] {
   }
 }
 
-// Whether two trees have the same node at every path.
-pub spec fn same_shape<A: Owned + Copy, B: Owned + Copy>(a: Tree<A>, b: Tree<B>) -> Bool {
+// In a `prefix` fit, a leaf of the first tree may stand for a whole branch of the second.
+pub type Fit = exact | prefix
+
+// Whether `b` has the same node as `a` at each of a's paths.
+pub spec fn fits<A: Owned + Copy, B: Owned + Copy>(a: Tree<A>, b: Tree<B>, fit: Fit) -> Bool {
   match a {
-    :leaf(_) => b is :leaf(_)
+    :leaf(_) => fit is :prefix or b is :leaf(_)
     :branch(mine) => b is :branch(theirs)
       and mine.node == theirs.node
-      and every i, child in mine.children { same_shape(child, theirs.children[i]) }
+      and every i, child in mine.children { fits(child, theirs.children[i], fit) }
   }
+}
+
+pub spec fn same_shape<A: Owned + Copy, B: Owned + Copy>(a: Tree<A>, b: Tree<B>) -> Bool {
+  fits(a, b, :exact)
 }
 
 pub spec fn Shape.describes<T: Owned + Copy>(self, tree: Tree<T>) -> Bool {

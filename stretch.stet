@@ -1,0 +1,55 @@
+// Stretching a shallow tree over a deeper shape.
+part of leaves
+
+// Whether `deep` is `shallow`, with each leaf grown into a branch that holds only that leaf's
+// value.
+pub spec fn covers<T: Owned + Copy>(shallow: Tree<T>, deep: Tree<T>) -> Bool {
+  match shallow {
+    :leaf(setting) => every value in deep.leaf_list() { identical(value, setting) }
+    :branch(mine) => deep is :branch(theirs)
+      and mine.node == theirs.node
+      and every i, child in mine.children { covers(child, theirs.children[i]) }
+  }
+}
+
+// Makes a tree of the given shape, in which each of this tree's leaves covers the whole branch
+// that's at its path. Only a leaf stretches: a list of one doesn't fit a list of three.
+pub fn Tree.stretch_over(self, shape: Shape) -> Tree<T> fails Mismatch {
+  claim succeeds == fits(self, shape.skeleton, :prefix)
+  claim if succeeds { shape.describes(result) and covers(self, result) }
+  claim if fails mismatch {
+    mismatch.reversed().is_first_between(self, shape.skeleton, :prefix)
+  }
+
+  if first_mismatch(self, shape.skeleton, :prefix) is some(mismatch) { fail mismatch.reversed() }
+  stretched(self, shape.skeleton)
+}
+
+// To the caller, it's the shape that says what's expected.
+fn Mismatch.reversed(self) -> Mismatch {
+  Mismatch { path: @path, expected: @found, found: @expected }
+}
+
+fn stretched<T: Owned + Copy>(shallow: Tree<T>, skeleton: Tree<()>) -> Tree<T> {
+  proved require fits(shallow, skeleton, :prefix)
+  claim same_shape(skeleton, result) and covers(shallow, result)
+
+  :branch(deep) = skeleton else return shallow
+
+  var children = List<Tree<T>>()
+  children.reserve_exact(deep.children.size)
+  for at, child in deep.children {
+    invariant children.size == at
+    invariant every i in 0..at { same_shape(deep.children[i], children[i]) }
+    invariant every i in 0..at { covers(shallow.setting_for(i), children[i]) }
+
+    children.push(stretched(shallow.setting_for(at), child))
+  }
+
+  branch_of(deep.node, children)
+}
+
+// A leaf is the setting for every child of the branch that it covers.
+fn Tree.setting_for(self, position: Size) -> Tree<T> {
+  if self is :branch(branch) { branch.children[position] } else { self }
+}

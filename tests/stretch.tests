@@ -1,0 +1,31 @@
+import leaves { Tree }
+import ./model { Model, record, refusal, refused_at }
+
+test "each setting covers its own branch" (shallow: Model, even: Model, odd: Model) {
+  deep =
+    shallow.graft(setting => (if setting % 2 == 0 { even } else { odd }).graft(_ => :leaf(setting)))
+  expect shallow.tree().stretch_over(deep.tree().shape()) == deep.tree()
+}
+
+test "only a difference in a container is refused" (deep: Model, edits: List<(List<u8>, Model)>) {
+  var shallow = copy deep
+  for (route, part) in edits.first_items(3) { shallow = shallow.with_part(route, part) }
+
+  outline = deep.outline()
+  first = shallow.outline().first_where(line => line.1 != "leaf" and not outline.has(line))?.0
+  expect refused_at(() => { _ = shallow.tree().stretch_over(deep.tree().shape()) }) == first
+}
+
+test "a setting can cover an empty branch" {
+  state = record([("gas", Tree.list_of_leaves([7, 8, 9])), ("dust", Tree<Int>.list([]))])
+  settings = record([("gas", Tree.leaf(0.5)), ("dust", Tree.leaf(2.0))])
+  expect "{settings.stretch_over(state.shape())}" == "(gas: [0.5, 0.5, 0.5], dust: [])"
+}
+
+test "a short list or a deeper tree isn't stretched" {
+  one = Tree.list_of_leaves([1])
+  expect refusal(() => { _ = one.stretch_over(Tree.list_of_leaves([7, 8]).shape()) })
+    == "at $: expected a list of 2, but found a list of 1"
+  expect refusal(() => { _ = one.stretch_over(Tree.leaf(7).shape()) })
+    == "at $: expected a leaf, but found a list of 1"
+}
