@@ -18,6 +18,38 @@ pub proof fn rebuilding_undoes_flattening(tree: Tree<F64>) {
   }
 }
 
+// Swapping two levels and swapping them back gives the very same tree.
+pub proof fn transposing_twice_changes_nothing(tree: Tree<F64>, outer: Shape, inner: Shape) {
+  claim if tree.transpose(outer, inner) returns swapped {
+    has_levels(swapped, inner.skeleton, outer.skeleton)  // So swapping back isn't refused.
+      and if swapped.transpose(inner, outer) returns back { identical(back, tree) }
+  }
+
+  if tree.transpose(outer, inner) returns swapped and swapped.transpose(inner, outer) returns back {
+    (rows, columns) = (outer.leaf_count, inner.leaf_count)
+    matrix_comes_back(tree.leaf_list(), swapped.leaf_list(), back.leaf_list(), rows, columns)
+
+    whole = outer.around(inner).skeleton
+    nesting_has_levels(whole, outer.skeleton, inner.skeleton, tree)
+    nesting_has_levels(whole, outer.skeleton, inner.skeleton, back)
+    shape_and_leaves_decide(whole, tree, back)
+  }
+}
+
+proof fn matrix_comes_back(first: [F64], second: [F64], third: [F64], rows: Int, columns: Int) {
+  require rows >= 0 and columns >= 0
+  require is_transposed(second, first, rows, columns)
+    and is_transposed(third, second, columns, rows)
+  claim identical(first, third)
+
+  prove every at in 0..first.size { identical(first[at], third[at]) } by {
+    row = at / columns
+    column = at % columns
+    prove 0 <= row < rows and 0 <= column < columns and at == cell(row, column, columns)
+    prove identical(second.get(cell(column, row, rows)), first.get(at))
+  }
+}
+
 proof fn same_shape_same_count<A: Owned + Copy, B: Owned + Copy>(a: Tree<A>, b: Tree<B>) {
   require same_shape(a, b)
   claim a.leaf_list().size == b.leaf_list().size
@@ -69,4 +101,32 @@ proof fn leaves_split_alike<T: Owned + Copy>(a: [Tree<T>], b: [Tree<T>]) {
   claim every i in 0..a.size { identical(a[i].leaf_list(), b[i].leaf_list()) }
 
   if a.size > 0 { leaves_split_alike(a[..a.size - 1], b[..b.size - 1]) }
+}
+
+proof fn equal_counts_multiply(trees: [Tree<()>], count: Int) {
+  require every tree in trees { tree.leaf_list().size == count }
+  claim trees.flat_map(tree => tree.leaf_list()).size == trees.size * count
+
+  if trees.size > 0 { equal_counts_multiply(trees[..trees.size - 1], count) }
+}
+
+proof fn nesting_has_levels<T: Owned + Copy>(
+  whole: Tree<()>,
+  outer: Tree<()>,
+  inner: Tree<()>,
+  tree: Tree<T>,
+) {
+  require is_nesting(whole, outer, inner)
+  claim same_shape(whole, tree) == has_levels(tree, outer, inner)
+
+  if outer is :branch(top)
+      and whole is :branch(all)
+      and tree is :branch(found)
+      and top.node == found.node {
+    prove every i, child in top.children {
+      same_shape(all.children[i], found.children[i]) == has_levels(found.children[i], child, inner)
+    } by {
+      nesting_has_levels(all.children[i], child, inner, found.children[i])
+    }
+  }
 }

@@ -3,4 +3,4 @@
 
 pub module
 
-part keys, tree, shape, paths, mismatch, stretch, laws
+part keys, tree, shape, paths, mismatch, stretch, levels, laws

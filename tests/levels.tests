@@ -1,0 +1,25 @@
+import leaves { Shape, Tree }
+import ./model { Model, record, refusal }
+
+// Gives each pair of an outer and an inner leaf a value of its own.
+fn mix(outer: Int, inner: Int) -> Model { :leaf((outer *% 1_000_003) +% inner) }
+
+test "transposing swaps the levels" (outer: Model, inner: Model) {
+  tree = outer.graft(a => inner.graft(b => mix(a, b))).tree()
+  swapped = inner.graft(b => outer.graft(a => mix(a, b))).tree()
+  (outer_shape, inner_shape) = (outer.tree().shape(), inner.tree().shape())
+  expect outer_shape.around(inner_shape) == tree.shape()
+  expect tree.transpose(outer_shape, inner_shape) == swapped
+  expect swapped.transpose(inner_shape, outer_shape) == tree
+}
+
+test "rows become columns" {
+  matrix = Tree.list([Tree.list_of_leaves([1, 2, 3]), Tree.list_of_leaves([4, 5, 6])])
+  expect "{matrix.transpose(Shape.list(2), Shape.list(3))}" == "[[1, 4], [2, 5], [3, 6]]"
+}
+
+test "ragged rows are refused, even with the right number of leaves" {
+  ragged = Tree.list([Tree.list_of_leaves([1, 2, 3]), Tree.list_of_leaves([4])])
+  expect refusal(() => { _ = ragged.transpose(Shape.list(2), Shape.list(2)) })
+    == "at $[0]: expected a list of 2, but found a list of 3"
+}
