@@ -61,7 +61,7 @@ fn first_mismatch<A: Owned + Copy, B: Owned + Copy>(a: Tree<A>, b: Tree<B>, fit:
     return none
   }
 
-  if a is :leaf(_) and (fit is :prefix or b is :leaf(_)) { return none }
+  if b is :leaf(_) and (fit is :prefix or a is :leaf(_)) { return none }
   Mismatch { path: TreePath {}, expected: a.node(), found: b.node() }
 }
 

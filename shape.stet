@@ -27,14 +27,14 @@ pub spec fn Tree.leaf_list(self) -> [T] {
   }
 }
 
-// In a `prefix` fit, a leaf of the first tree may stand for a whole branch of the second.
+// In a `prefix` fit, a leaf is accepted where a whole branch is expected.
 pub type Fit = exact | prefix
 
-// Whether `b` has the same node as `a` at each of a's paths.
+// Whether `b` has the node that `a` expects, at each of b's paths.
 pub spec fn fits<A: Owned + Copy, B: Owned + Copy>(a: Tree<A>, b: Tree<B>, fit: Fit) -> Bool {
-  match a {
-    :leaf(_) => fit is :prefix or b is :leaf(_)
-    :branch(mine) => b is :branch(theirs)
+  match b {
+    :leaf(_) => fit is :prefix or a is :leaf(_)
+    :branch(theirs) => a is :branch(mine)
       and mine.node == theirs.node
       and every i, child in mine.children { fits(child, theirs.children[i], fit) }
   }

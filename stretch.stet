@@ -15,23 +15,16 @@ pub spec fn covers<T: Owned + Copy>(shallow: Tree<T>, deep: Tree<T>) -> Bool {
 // Makes a tree of the given shape, in which each of this tree's leaves covers the whole branch
 // that's at its path. Only a leaf stretches: a list of one doesn't fit a list of three.
 pub fn Tree.stretch_over(self, shape: Shape) -> Tree<T> fails Mismatch {
-  claim succeeds == fits(self, shape.skeleton, :prefix)
+  claim succeeds == fits(shape.skeleton, self, :prefix)
   claim if succeeds { shape.describes(result) and covers(self, result) }
-  claim if fails mismatch {
-    mismatch.reversed().is_first_between(self, shape.skeleton, :prefix)
-  }
+  claim if fails mismatch { mismatch.is_first_between(shape.skeleton, self, :prefix) }
 
-  if first_mismatch(self, shape.skeleton, :prefix) is some(mismatch) { fail mismatch.reversed() }
+  if first_mismatch(shape.skeleton, self, :prefix) is some(mismatch) { fail mismatch }
   stretched(self, shape.skeleton)
 }
 
-// To the caller, it's the shape that says what's expected.
-fn Mismatch.reversed(self) -> Mismatch {
-  Mismatch { path: @path, expected: @found, found: @expected }
-}
-
 fn stretched<T: Owned + Copy>(shallow: Tree<T>, skeleton: Tree<()>) -> Tree<T> {
-  proved require fits(shallow, skeleton, :prefix)
+  proved require fits(skeleton, shallow, :prefix)
   claim same_shape(skeleton, result) and covers(shallow, result)
 
   :branch(deep) = skeleton else return shallow
