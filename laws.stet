@@ -36,6 +36,18 @@ pub proof fn transposing_twice_changes_nothing(tree: Tree<F64>, outer: Shape, in
   }
 }
 
+// Unstacking gives the very trees that were stacked. This doesn't cover finding the count.
+pub proof fn unstacking_undoes_stacking(shape: Shape, trees: List<Tree<F64>>) {
+  claim if shape.stack(trees) returns stacked and Shape.list(trees.size) returns list {
+    has_levels(stacked, shape.skeleton, list.skeleton)  // So unstacking isn't refused.
+      and if shape.unstack(stacked, trees.size) returns back { identical(back, trees) }
+  }
+
+  if Shape.list(trees.size) returns list {
+    transposing_twice_changes_nothing(Tree.list(trees), list, shape)
+  }
+}
+
 proof fn matrix_comes_back(first: [F64], second: [F64], third: [F64], rows: Int, columns: Int) {
   require rows >= 0 and columns >= 0
   require is_transposed(second, first, rows, columns)

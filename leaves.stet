@@ -3,4 +3,4 @@
 
 pub module
 
-part keys, tree, shape, paths, mismatch, stretch, levels, laws
+part keys, tree, shape, paths, mismatch, stretch, levels, stack, laws

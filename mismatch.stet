@@ -2,7 +2,10 @@
 part of leaves
 
 // The first place in leaf order where a tree doesn't fit. A container comes before its contents.
-pub data Mismatch { path: TreePath, expected: Node, found: Node }
+pub data Mismatch { path: TreePath, expected: Expected, found: Node }
+
+// Where more than one node would have done, they're described in words, such as "a list".
+pub type Expected = node(Node) | described(Text)
 
 // Whether following `steps` through both trees leads to these two different nodes, and the trees
 // agree everywhere before that.
@@ -34,7 +37,7 @@ pub spec fn Mismatch.is_first_between<A: Owned + Copy, B: Owned + Copy>(
   b: Tree<B>,
   fit: Fit,
 ) -> Bool {
-  first_disagree_at(a, b, fit, @path.steps, @expected, @found)
+  @expected is :node(node) and first_disagree_at(a, b, fit, @path.steps, node, @found)
 }
 
 // Fails unless the tree has exactly this shape.
@@ -62,7 +65,22 @@ fn first_mismatch<A: Owned + Copy, B: Owned + Copy>(a: Tree<A>, b: Tree<B>, fit:
   }
 
   if b is :leaf(_) and (fit is :prefix or a is :leaf(_)) { return none }
-  Mismatch { path: TreePath {}, expected: a.node(), found: b.node() }
+  b.mismatch(:node(a.node()))
+}
+
+// Says that this tree isn't what was expected, at its top.
+pub fn Tree.mismatch(self, take expected: Expected) -> Mismatch {
+  Mismatch { path: TreePath {}, expected, found: @node() }
+}
+
+fn Tree.children_of(self, expected: Node) -> [Tree<T>] fails Mismatch {
+  if @node() != expected { fail @mismatch(:node(expected)) }
+  @children()
+}
+
+fn Tree.list_items(self) -> [Tree<T>] fails Mismatch {
+  if @node() is not :list(_) { fail @mismatch(:described("a list")) }
+  @children()
 }
 
 // The same mismatch, as it's seen from one level up.
@@ -73,7 +91,12 @@ fn Mismatch.under(take self, take step: Step) -> Mismatch {
 }
 
 Mismatch is Shown {
-  fn text(self) -> Text { "at {@path}: {difference_text(@expected, @found)}" }
+  fn text(self) -> Text {
+    match @expected {
+      :node(node) => "at {@path}: {difference_text(node, @found)}"
+      :described(words) => "at {@path}: expected {words}, but found {@found}"
+    }
+  }
 }
 
 // A map can be huge, so this names one key that differs and doesn't list them all.

@@ -1,0 +1,42 @@
+// Turning a list of matching trees into one tree of lists, and back.
+part of leaves
+
+pub data UnknownCount {}
+
+UnknownCount is Shown {
+  fn text(self) -> Text {
+    "a shape with no leaves needs a count of the trees that were stacked"
+  }
+}
+
+// Turns trees of this shape into one tree that has, in place of each leaf, the list of their values
+// there. A mismatch's path begins with the index of the tree that doesn't fit.
+pub fn Shape.stack<T: Owned + Copy>(self, trees: [Tree<T>]) -> Tree<T> fails Mismatch {
+  claim succeeds == every tree in trees { @describes(tree) }
+
+  Tree.list(trees).transpose(Shape.list(trees.size), self)
+}
+
+// Undoes `stack`. The lists must all have the same size, which must be `count` if that's given.
+// A shape with no leaves has no lists to measure, so it needs `count`.
+pub fn Shape.unstack<T: Owned + Copy>(self, stacked: Tree<T>, count: Size? = none) -> List<Tree<T>>
+    fails Mismatch | UnknownCount {
+  size = count else first_list_size(@skeleton, stacked) else fail UnknownCount {}
+  stacked.transpose(self, Shape.list(size)).children()
+}
+
+// The size of the list that's in place of the skeleton's first leaf, or none if it has no leaves.
+fn first_list_size<T: Owned + Copy>(skeleton: Tree<()>, stacked: Tree<T>) -> Size? fails Mismatch {
+  :branch(branch) = skeleton else return stacked.list_items().size
+
+  children = stacked.children_of(branch.node)
+  for at, child in branch.children {
+    size = first_list_size(child, children[at]) catch mismatch {
+      fail mismatch.under(branch.node.step(at))
+    }
+
+    if size is not none { return size }
+  }
+
+  none
+}
