@@ -1,9 +1,6 @@
 // Discrete values, and the map keys that are made of them. Both have one fixed order.
 part of leaves
 
-import json
-import type_parts { Nothing, Unmet }
-
 // A Bool, an integer or a text. It's a record because a variant can't be Ordered.
 pub type Scalar { kind: u8, number: i128 = 0, words: Text = "" }
 Scalar is Ordered

@@ -3,4 +3,8 @@
 
 pub module
 
-part keys, tree, shape, paths, mismatch, stretch, levels, stack, laws
+part keys, tree, shape, paths, mismatch, stretch, levels, stack, nested, laws
+
+import arrays
+import json
+import type_parts { Array, Nothing, Unmet }

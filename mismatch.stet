@@ -73,9 +73,8 @@ pub fn Tree.mismatch(self, take expected: Expected) -> Mismatch {
   Mismatch { path: TreePath {}, expected, found: @node() }
 }
 
-fn Tree.children_of(self, expected: Node) -> [Tree<T>] fails Mismatch {
+fn Tree.check_node(self, expected: Node) fails Mismatch {
   if @node() != expected { fail @mismatch(:node(expected)) }
-  @children()
 }
 
 fn Tree.list_items(self) -> [Tree<T>] fails Mismatch {

@@ -29,9 +29,9 @@ pub fn Shape.unstack<T: Owned + Copy>(self, stacked: Tree<T>, count: Size? = non
 fn first_list_size<T: Owned + Copy>(skeleton: Tree<()>, stacked: Tree<T>) -> Size? fails Mismatch {
   :branch(branch) = skeleton else return stacked.list_items().size
 
-  children = stacked.children_of(branch.node)
+  stacked.check_node(branch.node)
   for at, child in branch.children {
-    size = first_list_size(child, children[at]) catch mismatch {
+    size = first_list_size(child, stacked.children()[at]) catch mismatch {
       fail mismatch.under(branch.node.step(at))
     }
 

@@ -62,9 +62,16 @@ pub fn Tree.record(fields: [(Str, Tree<T>)]) -> Tree<T> fails DuplicateField {
 
 // Entries are put in the order of their keys.
 pub fn Tree.map<T: Owned + Copy, K: Key + AsKey>(entries: Map<K, Tree<T>>) -> Tree<T> {
+  map_of(entries, child => child)
+}
+
+fn map_of<T: Owned + Copy, K: Key + AsKey, V>(
+  entries: Map<K, V>,
+  tree_of: fn(V) -> Tree<T>,
+) -> Tree<T> {
   var by_key = Map<MapKey, Tree<T>>()
-  for key, child in entries {
-    if by_key.put(MapKey.of(key), child) is not none {
+  for key, value in entries {
+    if by_key.put(MapKey.of(key), tree_of(value)) is not none {
       panic("two different keys were written as the same MapKey")
     }
   }
