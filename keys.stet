@@ -38,7 +38,7 @@ Scalar is Shown {
 
 // A type whose values are Scalars. Different values must give different Scalars, and `from_scalar`
 // must undo `to_scalar`.
-pub trait Discrete: Owned {
+pub trait Discrete: Owned + Copy {
   to_scalar(self) -> Scalar uses nothing
   from_scalar(scalar: Scalar) -> Self? uses nothing
 }

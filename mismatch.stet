@@ -120,6 +120,9 @@ Node is Shown {
       :list(size) => "a list of {size}"
       :record(names) => "a record ({names.map(name => field_text(name)).join(", ")})"
       :map(keys) => "a map with {keys.size.with_noun("key", "keys")}"
+      :case(name, 0) => "the case {name}"
+      :case(name, size) => "the case {name} with {size.with_noun("value", "values")}"
+      :fixed(scalar) => "the fixed value {scalar}"
     }
   }
 }

@@ -1,14 +1,27 @@
 // Converting between trees and a program's own lists, records and maps.
 part of leaves
 
-// The tree of a value, whose leaves are the values of type T inside it.
+// The tree of a value, whose leaves are the values of type T inside it. Its other Discrete
+// values, such as ids and names, are kept in the shape.
 pub fn Tree.of<T: Leaf>(value: any Nested<T>) -> Tree<T> { value.to_tree() }
 
 // Undoes `Tree.of`. It fails if the tree doesn't fit V, or would break one of V's own rules.
 pub fn Tree.to<T: Leaf, V: Nested<T>>(self) -> V fails Mismatch { V.from_tree(self) }
 
 // A type that `Tree.of` can collect as leaves.
-pub trait Leaf: Owned + Copy {}
+pub trait Leaf: Owned + Copy {
+  // Generic code can't ask whether two types are the same. So a Discrete leaf type is recognized by
+  // its name, and its values pass through a Scalar. Other leaf types keep these defaults.
+  const discrete_name: Str = ""
+  leaf_to_scalar(self) -> Scalar? uses nothing { none }
+  leaf_from_scalar(_scalar: Scalar) -> Self? uses nothing { none }
+}
+
+every Discrete is Leaf {
+  discrete_name = Self.facts.full_name
+  fn leaf_to_scalar(self) -> Scalar? { @to_scalar() }
+  fn leaf_from_scalar(scalar: Scalar) -> Self? { Self.from_scalar(scalar) }
+}
 
 // A type that converts to and from a tree with leaves of type T. A `data` record needs no line.
 pub trait Nested<T: Leaf>: Owned reads, builds {
@@ -72,6 +85,55 @@ pub Map<K: Key + AsKey, V: Nested<T>> is Nested {
     entries
   }
 }
+
+every Discrete is Nested {
+  fn is_leaf() -> Bool { T.discrete_name == Self.facts.full_name }
+
+  fn to_tree(self) -> Tree<T> {
+    if not is_leaf() { return branch_of(:fixed(Frozen.of(@to_scalar())), []) }
+    :leaf(T.leaf_from_scalar(@to_scalar()) else panic("from_scalar must undo to_scalar"))
+  }
+
+  fn from_tree(tree: Tree<T>) -> Self {
+    scalar: Scalar? = if is_leaf() {
+      tree.leaf_value().leaf_to_scalar()
+    } else if tree.node() is :fixed(held) {
+      held.value
+    } else {
+      none
+    }
+
+    if scalar is some(found) and Self.from_scalar(found) is some(value) { return value }
+    fail tree.mismatch(:described("a fixed {Self.facts.full_name}"))
+  }
+}
+
+every variant of Nested<T> is Nested {
+  fn to_tree(self) -> Tree<T> {
+    match self {
+      for case(values) => {
+        var children = List<Tree<T>>()
+        for value in case { children.push(values[value].to_tree()) }
+        branch_of(case_node(case.name, case.size), children)
+      }
+    }
+  }
+
+  fn from_tree(tree: Tree<T>) -> Self {
+    for case in Self {
+      if tree.node() is :case(name, _) and name.value == case.name {
+        tree.check_node(case_node(case.name, case.size))
+        return case { for value<F> => child_to<T, F>(tree, value.index) }
+      }
+    }
+
+    var names = List<Str>()
+    for case in Self { names.push(case.name) }
+    fail tree.mismatch(:described("the case {names.join(" or ")}"))
+  }
+}
+
+fn case_node(name: Str, size: Size) -> Node { :case(Frozen.of(copy name), size) }
 
 // A tuple is a list.
 every record of Nested<T> is Nested {

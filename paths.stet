@@ -31,8 +31,8 @@ pub fn Node.step(self, position: Size) -> Step {
   require position < @child_count()
 
   match self {
-    :leaf => never
-    :list(_) => :index(position)
+    :leaf | :fixed(_) => never
+    :list(_) | :case(_, _) => :index(position)
     :record(names) => :field(names[position])
     :map(keys) => :key(keys[position])
   }
@@ -40,7 +40,11 @@ pub fn Node.step(self, position: Size) -> Step {
 
 fn Node.position(self, step: Step) -> Int? {
   match step {
-    :index(index) => if self is :list(size) and index < size { index } else { none }
+    :index(index) => if self is :list(size) | :case(_, size) and index < size {
+      index
+    } else {
+      none
+    }
     :field(name) => if self is :record(names) { names.find(name) } else { none }
     :key(key) => {
       :map(keys) = self else return none

@@ -16,11 +16,13 @@ pub type Node =
   | list(Size)
   | record(Frozen<List<Text>>)  // The names of its fields, in the order that they were given.
   | map(Frozen<List<MapKey>>)   // Its keys, in ascending order.
+  | case(Frozen<Text>, Size)    // A variant's or an optional's case, and how many values it holds.
+  | fixed(Frozen<Scalar>)       // A value that isn't a leaf, such as a name among numbers.
 
 pub fn Node.child_count(self) -> Size {
   match self {
-    :leaf => 0
-    :list(size) => size
+    :leaf | :fixed(_) => 0
+    :list(size) | :case(_, size) => size
     :record(names) => names.size
     :map(keys) => keys.size
   }
@@ -127,6 +129,9 @@ fn Tree.written(self, write_leaf: fn(T) -> Text) -> Text {
     :list(_) => "[{items.join(", ")}]"
     :record(names) => "({labeled(names.map(name => field_text(name)), items)})"
     :map(keys) => "\{{labeled(keys, items)}}"
+    :case(name, 0) => ":{name}"
+    :case(name, _) => ":{name}({items.join(", ")})"
+    :fixed(scalar) => "fixed {scalar}"
   }
 }
 

@@ -1,0 +1,54 @@
+import leaves { Nested, Tree }
+import ./model { refusal }
+
+type Force = free | spring(F64, Size) | both(Force, Force)
+data Probe { name: Text, seed: u64, charge: F64?, force: Force }
+data Counts { name: Text, hits: List<Int>, level: u8, rest: Size, is_open: Bool }
+
+fn probe(name: Str) -> Tree<F64> {
+  Tree.of(Probe { name, seed: 7, charge: none, force: :both(:free, :spring(0.5, 2)) })
+}
+
+fn complaint<V: Nested<F64>>(tree: Tree<F64>) -> Text? {
+  refusal(() => { _ = tree.to<V>() })
+}
+
+test "what isn't a leaf is kept in the shape" {
+  (numbers, shape) = probe("a").flatten()
+  expect numbers == [0.5]
+  expect "{shape}"
+    == `(name: fixed "a", seed: fixed 7, charge: :none, force: :both(:free, :spring(*, fixed 2)))`
+  expect "{shape.paths()[0]}" == "$.force[1][0]"
+  expect probe("a").at(shape.paths()[0]) == Tree.leaf(0.5)
+}
+
+test "a value with names, variants and optionals is rebuilt" (probes: List<Probe>) {
+  (numbers, shape) = Tree<F64>.of(probes).flatten()
+  expect (shape.rebuild(numbers).to<List<Probe>>() == probes) == numbers.all(x => not x.is_nan())
+}
+
+test "the leaves are the values of the type that's asked for" (counts: Counts) {
+  expect Tree<Int>.of(counts).leaves() == counts.hits + [counts.rest]
+  expect Tree<u8>.of(counts).leaves() == [counts.level]
+  expect Tree<Text>.of(counts).leaves() == [counts.name]
+  expect Tree<Bool>.of(counts).leaves() == [counts.is_open]
+  expect Tree<Int>.of(counts).to<Counts>() == counts
+  expect Tree<Text>.of(counts).to<Counts>() == counts
+}
+
+test "trees with different fixed values aren't stacked, since all but one would be lost" {
+  expect refusal(() => { _ = probe("a").shape().stack([probe("a"), probe("b")]) })
+    == `at $[1].name: expected the fixed value "a", but found the fixed value "b"`
+}
+
+type Slack = spring(F64) | rope
+
+test "a fixed value or a case that doesn't fit the type is refused" {
+  expect complaint<u8>(Tree.of(256)) == "at $: expected a fixed u8, but found the fixed value 256"
+  expect complaint<Int>(:leaf(1.0)) == "at $: expected a fixed int, but found a leaf"
+  expect complaint<Size>(Tree.of(-1)) == "at $: expected a valid Size, but found the fixed value -1"
+  expect complaint<Slack>(Tree.of(Force.free))
+    == "at $: expected the case spring or rope, but found the case free"
+  expect complaint<Slack>(Tree.of(Force.spring(1.0, 2)))
+    == "at $: expected the case spring with 1 value, but found the case spring with 2 values"
+}
