@@ -5,6 +5,5 @@ pub module
 
 part keys, tree, shape, paths, mismatch, stretch, levels, stack, nested, laws
 
-import arrays
 import json
 import type_parts { Array, Nothing, Unmet }

@@ -64,8 +64,15 @@ pub Array<V: Nested<T> + Copy, n> is Nested {
   fn to_tree(self) -> Tree<T> { Tree.list(@map(item => item.to_tree())) }
 
   fn from_tree(tree: Tree<T>) -> Self {
+    // Generic code can only make an array by repeating an item, and an empty one has none.
+    if n == 0 {
+      panic("an array type of size 0 can't be rebuilt, so use a List")
+    }
+
     tree.check_node(:list(n))
-    arrays.filled_by(at => child_to<T, V>(tree, at))
+    var items = [child_to<T, V>(tree, 0); n]
+    for at in 1..n { items[at] = child_to<T, V>(tree, at) }
+    items
   }
 }
 
