@@ -1,0 +1,42 @@
+// Puts wide and deep trees through each operation, to catch one that doesn't scale.
+import leaves { Shape, Tree }
+
+data Body { position: [F64; 3], velocity: [F64; 3], mass: F64 }
+
+fn confirm(what: Str, is_right: Bool) {
+  if not is_right { panic("{what} went wrong") }
+}
+
+fn exercise(name: Str, tree: Tree<F64>) {
+  start = Clock.monotonic()
+  (values, shape) = tree.flatten()
+  confirm("rebuilding", shape.rebuild(values) == tree)
+  confirm("stretching", Tree.leaf(1).stretch_over(shape).leaves().sum() == values.size)
+  confirm("stacking", shape.unstack(shape.stack([tree, tree])) == [tree, tree])
+  confirm(
+    "finding paths",
+    shape.paths().filter_map(path => tree.at(path)) == values.map(value => Tree.leaf(value)),
+  )
+  confirm("refusing", is_refused(shape.around(Shape.list(1)), tree))
+  Console.print("{name}: {values.size} leaves in {(Clock.monotonic() - start).ms()} ms")
+}
+
+fn is_refused(shape: Shape, tree: Tree<F64>) -> Bool {
+  shape.check(tree) catch _ { return true }
+  false
+}
+
+fn main() {
+  bodies =
+    List.filled_by(150_000, i => Body { position: [F64(i); 3], velocity: [0.5; 3], mass: 1.0 })
+  confirm("converting records", Tree<F64>.of(bodies).to<List<Body>>() == bodies)
+  exercise("records", Tree.of(bodies))
+
+  grid = Map.of_pairs(List.filled_by(250_000, i => ((i % 500, i / 500), F64(i))))
+  confirm("converting a map", Tree<F64>.of(grid).to<Map<(Int, Int), F64>>() == grid)
+  exercise("map", Tree.of(grid))
+
+  var chain = Tree.leaf(1.0)
+  for _ in 0..5000 { chain = Tree.list([chain]) }
+  exercise("deep", chain)
+}
