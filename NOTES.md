@@ -16,3 +16,16 @@
 5. A stretched setting reaches every leaf of its own branch, and no leaf of another.
 6. Swapping levels loses and mixes up nothing: a list of trees that's turned into a tree of lists
    and back is the list that I started with.
+
+## Other rules
+- A container that disagrees comes before anything inside it, and a deep disagreement comes before a
+  shallow one that's later in leaf order.
+- A list, a record and a map never fit each other, even when they're empty. Arrays and tuples are
+  lists.
+- A record is known by its fields' names and not by its type's, and can't have a field twice.
+- Integer keys are ordered by value, texts by their bytes, plain cases by their names, and tuples and
+  records part by part.
+- Only a leaf stretches: a list of one doesn't fit a list of three. A setting over a branch that has
+  no leaves is accepted, and appears nowhere in the result.
+- A path in `stack`'s refusal begins with the index of the tree that doesn't fit.
+- Stacking no trees gives an empty list in place of each leaf.

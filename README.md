@@ -1,3 +1,95 @@
 # leaves
 
-Separates a nested value into flat leaves and a reusable shape.
+A Stet package that takes nested lists, records and maps apart into one flat list of leaves and a
+reusable shape, and rebuilds them from new leaves. It also stretches a shallow tree over a deep one,
+and swaps a tree's inner and outer levels.
+
+Add it to your project with `stet add PATH/TO/leaves sim/leaves`, and then:
+
+```stet
+import sim/leaves { Tree }
+
+data Body { position: List<F64>, mass: F64 }
+data Tolerance { position: F64, mass: F64 }
+
+fn main() {
+  body = Tree<F64>.of(Body { position: [1.0, 2.0], mass: 3.0 })
+  (values, shape) = body.flatten()
+  Console.print("{values} {shape}")  // [1, 2, 3] (position: [*, *], mass: *)
+
+  doubled = shape.rebuild(values.map(x => 2.0 * x))
+  Console.print("{doubled.to<Body>()}")  // Body { position: [2, 4], mass: 6 }
+
+  tolerance = Tree<F64>.of(Tolerance { position: 0.5, mass: 0.1 })
+  Console.print("{tolerance.stretch_over(shape).leaves()}")  // [0.5, 0.5, 0.1]
+
+  stacked = shape.stack([body, doubled])
+  Console.print("{stacked}")  // (position: [[1, 2], [2, 4]], mass: [3, 6])
+  Console.print("{shape.unstack(stacked) == [body, doubled]}")  // true
+
+  shape.check(tolerance) catch mismatch {
+    Console.print("{mismatch}")  // at $.position: expected a list of 2, but found a leaf
+  }
+}
+```
+
+demo/main.stet is a slightly larger program.
+
+## Calls
+
+| Call | What it does |
+|-|-|
+| `Tree<T>.of(value)`, `tree.to<V>()` | Convert your own value to a tree whose leaves are its `T`s, and back. |
+| `Tree.leaf`, `.list`, `.list_of_leaves`, `.record`, `.map` | Build a tree by hand, with leaves of any type that can be copied. |
+| `tree.flatten()`, `.leaves()`, `.shape()` | Take it apart. |
+| `shape.rebuild(leaves)` | Put it together again. The new leaves may be of another type. |
+| `shape.check(tree)` | Fail unless the tree has this shape. |
+| `tree.stretch_over(shape)` | Repeat each leaf over the branch that the shape has at its path. |
+| `shape.stack(trees)`, `shape.unstack(tree)` | Turn trees of this shape into one tree of lists, and back. |
+| `tree.transpose(outer, inner)` | Swap any two levels, as from a map of records to a record of maps. |
+| `Shape.list(n)`, `outer.around(inner)` | Make a shape without a tree. |
+| `shape.leaf_count`, `shape.paths()` | Count the leaves, and name each by its path. |
+| `tree.at(path)`, `.node()`, `.children()`, `.leaf_value()` | Look inside a tree. |
+
+Leaves come in the order of a list's items, a record's fields and a map's sorted keys. A tree that
+doesn't fit fails with a `Mismatch`, which has the `path`, what was `expected` and what was `found`.
+`rebuild` fails with `WrongLeafCount`. A shape with no leaves can't show how many trees were stacked,
+so there `unstack` fails with `UnknownCount` unless you pass it a `count`.
+
+## Your own types
+
+`Tree.of` goes through Lists, arrays, tuples, Maps, `data` records, variants, optionals, refined
+types, Boxes and Trees, with nothing to declare. A map's keys may be integers, texts, Bools, plain
+cases, or tuples and records of those. `to` checks your types' `where` rules.
+
+- Integers, texts and Bools that aren't of the leaf type are kept in the shape, as is the case that a
+  variant is in. So names and ids survive a rebuild, and trees that differ in them don't match.
+- A float is never kept in the shape, so `Tree<Int>.of` a value that holds one doesn't compile.
+- For a record with private fields, write `pub Body is Nested<F64> { may read, build }`.
+- To make a type of your own the leaf, give it lines for `Leaf` and `Nested`, as `Complex` has in
+  tests/nested.tests.
+
+## What's proved
+
+- Taking a tree apart and rebuilding it gives the very same tree, empty containers and NaNs included.
+- `rebuild` fails exactly when the number of leaves is wrong. Otherwise its tree has that shape, and
+  those leaves in order.
+- Every map in a tree has its keys in ascending order, and the same entries give the same tree
+  however they were inserted. Converting your keys to the tree's own is only tested.
+- `check`, `stretch_over`, `transpose` and `stack` refuse exactly the trees that don't fit. The first
+  three report the first place in leaf order where they disagree. Naming each step of that path is
+  only tested.
+- A stretched tree has the shape that was asked for, and each leaf has the setting that's above it.
+- `transpose` swaps the two levels and puts each leaf in its swapped place. Swapping back gives the
+  tree that you started with.
+- Given the count, `unstack` returns the trees that were stacked. Finding the count is only tested.
+
+The proofs are checked for leaves of F64, or of Int for stretching, and cover the calls that return.
+`Tree.of`, `to`, what the hand builders put in a tree, `paths`, `at`, printing, the path in `stack`'s
+refusals and all of `unstack`'s are only tested, largely on generated values and against a plain
+model.
+
+## Limits
+
+Two things panic: a tree so deep that it overflows the stack (natively, 100,000 levels worked and a
+million didn't), and `to` of an array type of size 0, such as `[F64; 0]`. Empty Lists are fine.
