@@ -31,7 +31,6 @@ pub proof fn transposing_twice_changes_nothing(tree: Tree<F64>, outer: Shape, in
 
     whole = outer.around(inner).skeleton
     nesting_has_levels(whole, outer.skeleton, inner.skeleton, tree)
-    nesting_has_levels(whole, outer.skeleton, inner.skeleton, back)
     shape_and_leaves_decide(whole, tree, back)
   }
 }
@@ -58,7 +57,6 @@ proof fn matrix_comes_back(first: [F64], second: [F64], third: [F64], rows: Int,
     row = at / columns
     column = at % columns
     prove 0 <= row < rows and 0 <= column < columns and at == cell(row, column, columns)
-    prove identical(second.get(cell(column, row, rows)), first.get(at))
   }
 }
 
@@ -113,13 +111,6 @@ proof fn leaves_split_alike<T: Owned + Copy>(a: [Tree<T>], b: [Tree<T>]) {
   claim every i in 0..a.size { identical(a[i].leaf_list(), b[i].leaf_list()) }
 
   if a.size > 0 { leaves_split_alike(a[..a.size - 1], b[..b.size - 1]) }
-}
-
-proof fn equal_counts_multiply(trees: [Tree<()>], count: Int) {
-  require every tree in trees { tree.leaf_list().size == count }
-  claim trees.flat_map(tree => tree.leaf_list()).size == trees.size * count
-
-  if trees.size > 0 { equal_counts_multiply(trees[..trees.size - 1], count) }
 }
 
 proof fn nesting_has_levels<T: Owned + Copy>(

@@ -7,7 +7,6 @@ pub fn Shape.list(size: Size) -> Shape {
   claim every item in result.skeleton.children() { item is :leaf(_) }
 
   items = List.filled(size, Tree.leaf(()))
-  proof equal_counts_multiply(items, 1)
   Shape { skeleton: Tree.list(items), leaf_count: size }
 }
 
@@ -39,7 +38,6 @@ fn nested(outer: Tree<()>, inner: Tree<()>) -> Tree<()> {
   children.reserve_exact(branch.children.size)
   for at, child in branch.children {
     invariant children.size == at
-    invariant every i in 0..at { is_nesting(children[i], branch.children[i], inner) }
     invariant children.flat_map(each => each.leaf_list()).size
       == branch.children[..at].flat_map(each => each.leaf_list()).size * inner.leaf_list().size
 
@@ -75,14 +73,14 @@ pub fn Tree.transpose(self, outer: Shape, inner: Shape) -> Tree<T> fails Mismatc
   before = outer.around(inner)
   proof nesting_has_levels(before.skeleton, outer.skeleton, inner.skeleton, self)
   before.check(self)
+
+  // A tree that fits has one leaf for each pair of an outer and an inner leaf.
   proof same_shape_same_count(before.skeleton, self)
 
   after = inner.around(outer)
   leaves = transposed(@leaves(), outer.leaf_count, inner.leaf_count)
   var used: Size = 0
-  swapped = with_values(after.skeleton, leaves, edit used)
-  proof nesting_has_levels(after.skeleton, inner.skeleton, outer.skeleton, swapped)
-  swapped
+  with_values(after.skeleton, leaves, edit used)
 }
 
 // Whether `by_column` holds the same matrix as `by_row`.
@@ -102,7 +100,7 @@ pub spec fn is_transposed<T: Owned + Copy>(
 pub spec fn cell(line: Int, offset: Int, line_size: Int) -> Int { line * line_size + offset }
 
 fn transposed<T: Owned + Copy>(by_row: [T], rows: Size, columns: Size) -> List<T> {
-  require by_row.size == rows * columns
+  proved require by_row.size == rows * columns
   claim is_transposed(result, by_row, rows, columns)
 
   List.filled_by(by_row.size, at => by_row[(at % rows) * columns + at / rows])

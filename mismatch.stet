@@ -54,6 +54,7 @@ fn first_mismatch<A: Owned + Copy, B: Owned + Copy>(a: Tree<A>, b: Tree<B>, fit:
 
   if a is :branch(mine) and b is :branch(theirs) and mine.node == theirs.node {
     for at, child in mine.children {
+      // The earlier children all fit, so a mismatch in this one is the first.
       invariant every i in 0..at { fits(mine.children[i], theirs.children[i], fit) }
 
       if first_mismatch(child, theirs.children[at], fit) is some(mismatch) {

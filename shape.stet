@@ -94,9 +94,7 @@ fn Tree.without_values(self, edit leaf_count: Size) -> Tree<()> {
 
   var children = List<Tree<()>>()
   children.reserve_exact(branch.children.size)
-  for at, child in branch.children {
-    invariant children.size == at
-    invariant every i in 0..at { same_shape(children[i], branch.children[i]) }
+  for child in branch.children {
     invariant leaf_count == old leaf_count + children.flat_map(each => each.leaf_list()).size
 
     children.push(child.without_values(edit leaf_count))
@@ -133,10 +131,7 @@ fn with_values<T: Owned + Copy>(skeleton: Tree<()>, leaves: [T], edit used: Size
   var children = List<Tree<T>>()
   children.reserve_exact(branch.children.size)
   for at, child in branch.children {
-    invariant children.size == at
-    invariant every i in 0..at { same_shape(branch.children[i], children[i]) }
     invariant used == old used + branch.children[..at].flat_map(each => each.leaf_list()).size
-    invariant used <= leaves.size
     invariant identical(children.flat_map(each => each.leaf_list()), leaves[old used..used])
 
     children.push(with_values(child, leaves, edit used))

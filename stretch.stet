@@ -31,13 +31,7 @@ fn stretched<T: Owned + Copy>(shallow: Tree<T>, skeleton: Tree<()>) -> Tree<T> {
 
   var children = List<Tree<T>>()
   children.reserve_exact(deep.children.size)
-  for at, child in deep.children {
-    invariant children.size == at
-    invariant every i in 0..at { same_shape(deep.children[i], children[i]) }
-    invariant every i in 0..at { covers(shallow.setting_for(i), children[i]) }
-
-    children.push(stretched(shallow.setting_for(at), child))
-  }
+  for at, child in deep.children { children.push(stretched(shallow.setting_for(at), child)) }
 
   branch_of(deep.node, children)
 }
