@@ -43,7 +43,7 @@ demo/main.stet is a slightly larger program.
 | `Tree.leaf`, `.list`, `.list_of_leaves`, `.record`, `.map` | Build a tree by hand, with leaves of any type that can be copied. |
 | `tree.flatten()`, `.leaves()`, `.shape()` | Take it apart. |
 | `shape.rebuild(leaves)` | Put it together again. The new leaves may be of another type. |
-| `shape.check(tree)` | Fail unless the tree has this shape. |
+| `shape.check(tree)`, `.check_shape(other)` | Fail unless a tree, or another shape, matches this one. |
 | `tree.stretch_over(shape)` | Repeat each leaf over the branch that the shape has at its path. |
 | `shape.stack(trees)`, `shape.unstack(tree)` | Turn trees of this shape into one tree of lists, and back. |
 | `tree.transpose(outer, inner)` | Swap any two levels, as from a map of records to a record of maps. |

@@ -48,6 +48,9 @@ pub fn Shape.check<T: Owned + Copy>(self, tree: Tree<T>) fails Mismatch {
   if first_mismatch(@skeleton, tree, :exact) is some(mismatch) { fail mismatch }
 }
 
+// Like `check`, for when only the other tree's shape is at hand.
+pub fn Shape.check_shape(self, other: Shape) fails Mismatch { @check(other.skeleton) }
+
 fn first_mismatch<A: Owned + Copy, B: Owned + Copy>(a: Tree<A>, b: Tree<B>, fit: Fit) -> Mismatch? {
   claim (result is none) == fits(a, b, fit)
   claim if result is some(mismatch) { mismatch.is_first_between(a, b, fit) }

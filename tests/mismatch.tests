@@ -13,6 +13,7 @@ test "a tree is refused at its first difference" (sample: Model, edits: List<(Li
 
   shape = sample.tree().shape()
   expect refused_at(() => shape.check(other.tree())) == sample.first_difference(other)
+  expect refused_at(() => shape.check_shape(other.tree().shape())) == sample.first_difference(other)
   expect (shape == other.tree().shape()) == (sample.first_difference(other) is none)
 }
 
