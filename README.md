@@ -91,5 +91,8 @@ model.
 
 ## Limits
 
-Two things panic: a tree so deep that it overflows the stack (natively, 100,000 levels worked and a
-million didn't), and `to` of an array type of size 0, such as `[F64; 0]`. Empty Lists are fine.
+- A tree so deep that it overflows the stack panics. Natively, 100,000 levels worked and a million
+  didn't. So does a shape with more than 2^56 leaves.
+- `to` panics for an array type of size 0, such as `[F64; 0]`. Empty Lists are fine.
+- `Tree.of` doesn't compile for other types of std, such as Set and Duration, unless you wrap them in
+  a type that has a line for `Nested`.
