@@ -1,5 +1,5 @@
 import leaves { Leaf, Nested, Tree }
-import ./model { refusal }
+import ./model { record, refusal }
 
 type Mass = F64 where it > 0.0
 data Body { position: [F64; 2], mass: Mass }
@@ -59,6 +59,74 @@ test "a tree that doesn't fit the type is refused with its path" {
     == `at $: expected a map without the key "sun", but found a map with 1 key`
   expect complaint<Map<Text, F64>>(named)
     == `at $["sun"]: expected a leaf, but found a record (position, mass)`
+}
+
+test "each item of an array or a tuple keeps its place" (
+  one: [Int; 1],
+  grid: [[Int; 3]; 3],
+  long: [Int; 20],
+  tuple: (Int, Int, Int, Int),
+) {
+  value = (one, grid, long, tuple)
+  (numbers, shape) = Tree<Int>.of(value).flatten()
+  expect numbers
+    == one[..] + grid[0] + grid[1] + grid[2] + long + [tuple.0, tuple.1, tuple.2, tuple.3]
+  expect shape.rebuild(numbers).to<([Int; 1], [[Int; 3]; 3], [Int; 20], (Int, Int, Int, Int))>()
+    == value
+}
+
+test "the first of several items that don't fit is named" {
+  first = each(0..4)
+  items = List.filled_by(4, at => if at < first { Tree.leaf(1.0) } else { Tree<F64>.list([]) })
+  message = "at $[{first}]: expected a leaf, but found a list of 0"
+  expect complaint<List<F64>>(Tree.list(items)) == message
+  expect complaint<[F64; 4]>(Tree.list(items)) == message
+  expect complaint<(F64, F64, F64, F64)>(Tree.list(items)) == message
+  expect complaint<Map<Int, F64>>(Tree.map(Map.of([3, 2, 1, 0], at => (at, items[at])))) == message
+}
+
+test "a container that doesn't fit is named before its contents" {
+  bad = Tree<F64>.list([])
+  expect complaint<[F64; 2]>(Tree.list([bad, bad, bad]))
+    == "at $: expected a list of 2, but found a list of 3"
+  expect complaint<(F64, F64)>(Tree.list([bad, bad, bad]))
+    == "at $: expected a list of 2, but found a list of 3"
+  expect complaint<List<F64>>(record([("x", bad)]))
+    == "at $: expected a list, but found a record (x)"
+  expect complaint<Body>(record([("mass", bad), ("position", bad)]))
+    == "at $: expected a record (position, mass), but found a record (mass, position)"
+  expect complaint<Map<u8, F64>>(Tree.map(Map.of_pairs([(0, bad), (256, bad)])))
+    == "at $: expected a map without the key 256, but found a map with 2 keys"
+}
+
+data Span { low: F64, high: F64 } where low <= high
+
+test "new leaves that break a record's own rule are refused" {
+  shape = Tree<F64>.of([Span { low: 0.0, high: 1.0 }; 2]).shape()
+  expect shape.rebuild([1.0, 2.0, 3.0, 3.0]).to<List<Span>>()
+    == [Span { low: 1.0, high: 2.0 }, Span { low: 3.0, high: 3.0 }]
+  expect complaint<List<Span>>(shape.rebuild([1.0, 2.0, 3.0, each(2.0, 0.0 / 0.0)]))
+    == "at $[1]: expected a valid Span, but found a record (low, high)"
+}
+
+data Vacuum {}
+data Hollow { items: List<F64>, entries: Map<Text, F64>, vacuum: Vacuum, unit: (), absent: F64? }
+
+test "a value's empty containers come back" {
+  hollow = Hollow { items: [], entries: Map(), vacuum: Vacuum {}, unit: (), absent: none }
+  (numbers, shape) = Tree<F64>.of(hollow).flatten()
+  expect "{shape}" == `(items: [], entries: {}, vacuum: (), unit: [], absent: :none)`
+  expect shape.rebuild(numbers).to<Hollow>() == hollow
+}
+
+type Meters = distinct Int
+type Rope { length: Meters, knots: Frozen<List<Int>> }
+Rope is Nested<Int> { may read, build }
+
+test "private fields, distinct types and Frozens are gone through" (rope: Rope) {
+  (numbers, shape) = Tree<Int>.of(rope).flatten()
+  expect numbers == [Int(rope.length)] + rope.knots.value
+  expect shape.rebuild(numbers).to<Rope>() == rope
 }
 
 data Plugin { gain: F32, rest: Tree<F32> }
