@@ -1,5 +1,5 @@
 import leaves { Tree }
-import ./model { Model, record, refusal, refused_at }
+import ./model { Edits, Model, near_misses, record, refusal, refused_for }
 
 fn complaint(expected: Tree<Int>, found: Tree<Int>) -> Text? {
   refusal(() => expected.shape().check(found))
@@ -7,14 +7,26 @@ fn complaint(expected: Tree<Int>, found: Tree<Int>) -> Text? {
 
 fn map_with(keys: [Int]) -> Tree<Int> { Tree.map(Map.of(keys, key => (key, Tree.leaf(0)))) }
 
-test "a tree is refused at its first difference" (sample: Model, edits: List<(List<u8>, Model)>) {
-  var other = sample.graft(_ => :leaf(0))
-  for (route, part) in edits.first_items(3) { other = other.with_part(route, part) }
-
+fn expect_first_difference(sample: Model, other: Model) {
+  difference = sample.first_difference(other)
   shape = sample.tree().shape()
-  expect refused_at(() => shape.check(other.tree())) == sample.first_difference(other)
-  expect refused_at(() => shape.check_shape(other.tree().shape())) == sample.first_difference(other)
-  expect (shape == other.tree().shape()) == (sample.first_difference(other) is none)
+  expect refused_for(() => shape.check(other.tree())) == difference
+  expect refused_for(() => shape.check_shape(other.tree().shape())) == difference
+  expect (shape == other.tree().shape()) == (difference is none)
+}
+
+test "a tree is refused at its first difference" (sample: Model, edits: Edits) {
+  expect_first_difference(sample, sample.graft(_ => :leaf(0)).edited(edits))
+}
+
+test "every kind of node is told from every other, inside every kind of container" {
+  for outer in near_misses() {
+    for mine in near_misses() {
+      for theirs in near_misses() {
+        expect_first_difference(outer.graft(_ => mine), outer.graft(_ => theirs))
+      }
+    }
+  }
 }
 
 test "a deep difference comes before a shallow one that's further along" {

@@ -1,10 +1,22 @@
 // A slow, plain version of a tree, which tests can generate and check the package against.
-import leaves { Mismatch, Tree }
+import leaves { Mismatch, Node, Tree }
 
 // There are few keys, so that two generated trees often have the same ones.
 pub type Name = u8 where it <= 3
 
-pub type Model = leaf(Int) | list(List<Model>) | record(Map<Name, Model>) | map(Map<Name, Model>)
+pub type Model =
+  | leaf(Int)
+  | list(List<Model>)
+  | record(Map<Name, Model>)
+  | map(Map<Name, Model>)
+  | case(Switch, CaseValues)
+  | fixed(Name)
+
+// Only `Tree.of` can make a case, so there's a variant for each number of values.
+pub type Switch = on | off
+type SwitchOfOne = on(Tree<Int>) | off(Tree<Int>)
+type SwitchOfTwo = on(Tree<Int>, Tree<Int>) | off(Tree<Int>, Tree<Int>)
+pub type CaseValues = List<Model> where it.size <= 2
 
 pub fn Model.tree(self) -> Tree<Int> {
   match self {
@@ -12,6 +24,16 @@ pub fn Model.tree(self) -> Tree<Int> {
     :list(items) => Tree.list(items.map(item => item.tree()))
     :record(fields) => record(fields.map((name, field) => (field_names[name], field.tree())))
     :map(entries) => Tree.map(Map.of_pairs(entries.map((key, value) => (key, value.tree()))))
+    :case(name, values) => case_tree(name, values.map(value => value.tree()))
+    :fixed(value) => Tree<Int>.of(value)
+  }
+}
+
+fn case_tree(name: Switch, values: [Tree<Int>]) -> Tree<Int> {
+  match values {
+    [a] => Tree<Int>.of(if name is :on { SwitchOfOne.on(a) } else { SwitchOfOne.off(a) })
+    [a, b] => Tree<Int>.of(if name is :on { SwitchOfTwo.on(a, b) } else { SwitchOfTwo.off(a, b) })
+    else => Tree<Int>.of(name)
   }
 }
 
@@ -24,8 +46,9 @@ pub fn record<T: Owned + Copy>(fields: [(Str, Tree<T>)]) -> Tree<T> {
 // Each child in leaf order, with the text of the step that leads to it.
 pub fn Model.children(self) -> List<(Text, Model)> {
   match self {
-    :leaf(_) => []
+    :leaf(_) | :fixed(_) => []
     :list(items) => List.filled_by(items.size, i => ("[{i}]", items[i]))
+    :case(_, values) => Model.list(values).children()
     :record(fields) => fields.map((name, field) => (".{field_names[name]}", field))
     :map(entries) => entries.keys().sorted().map(key => ("[{key}]", entries[key]))
   }
@@ -44,6 +67,8 @@ pub fn Model.graft(self, grow: fn(Int) -> Model) -> Model {
     :list(items) => :list(items.map(item => item.graft(grow)))
     :record(fields) => :record(Map.of_pairs(fields.map((name, field) => (name, field.graft(grow)))))
     :map(entries) => :map(Map.of_pairs(entries.map((key, value) => (key, value.graft(grow)))))
+    :case(name, values) => :case(name, values.map(value => value.graft(grow)))
+    :fixed(_) => self
   }
 }
 
@@ -54,8 +79,9 @@ pub fn Model.with_part(self, route: [u8], other: Model) -> Model {
   at = Int(route[0]) % @children().size
   var changed = copy self
   match edit changed {
-    :leaf(_) => {}
+    :leaf(_) | :fixed(_) => {}
     :list(items) => items[at] = items[at].with_part(route[1..], other)
+    :case(_, values) => values[at] = values[at].with_part(route[1..], other)
     :record(entries) | :map(entries) =>
       entries.value_at(at) = entries.value_at(at).with_part(route[1..], other)
   }
@@ -63,28 +89,92 @@ pub fn Model.with_part(self, route: [u8], other: Model) -> Model {
   changed
 }
 
-// Each node's path and what's there, with every container listed before its contents.
-pub fn Model.outline(self, path: Str = "$") -> List<(Text, Text)> {
-  kind = match self {
-    :leaf(_) => return [(path, "leaf")]
-    :list(_) => "list"
-    :record(_) => "record"
-    :map(_) => "map"
+// Trees of every kind, with several that differ only in a size, a name or an order. Generated trees
+// are seldom that close.
+pub fn near_misses() -> List<Model> {
+  leaf = Model.leaf(0)
+  [
+    leaf,
+    :list([]),
+    :list([leaf]),
+    :list([leaf, leaf]),
+    :record(Map()),
+    :record(Map.of_pairs([(0, leaf), (1, leaf)])),
+    :record(Map.of_pairs([(1, leaf), (0, leaf)])),
+    :map(Map()),
+    :map(Map.of_pairs([(0, leaf), (1, leaf)])),
+    :map(Map.of_pairs([(1, leaf), (0, leaf)])),
+    :map(Map.of_pairs([(0, leaf), (2, leaf)])),
+    :case(:on, []),
+    :case(:off, []),
+    :case(:on, [leaf]),
+    :case(:on, [leaf, leaf]),
+    :fixed(0),
+    :fixed(1),
+  ]
+}
+
+pub type Edits = List<(List<u8>, Model)>
+
+pub fn Model.edited(self, edits: Edits) -> Model {
+  var changed = copy self
+  for (route, part) in edits.first_items(3) { changed = changed.with_part(route, part) }
+  changed
+}
+
+// Each part and its path, with every container listed before its contents.
+pub fn Model.parts(self, path: Str = "$") -> List<(Text, Model)> {
+  var parts: List<(Text, Model)> = [(path, self)]
+  for (step, child) in @children() { parts.append(child.parts(path + step)) }
+  parts
+}
+
+// What's at the top, in the words that `label_of` has for a Node.
+fn Model.label(self) -> Text {
+  match self {
+    :leaf(_) => "leaf"
+    :list(items) => "list {items.size}"
+    :record(fields) => "record {fields.keys().map(name => field_names[name])}"
+    :map(entries) => "map {entries.keys().sorted().map(key => Int(key))}"
+    :case(name, values) => "case {name} {values.size}"
+    :fixed(value) => "fixed {value}"
+  }
+}
+
+fn label_of(node: Node) -> Text {
+  match node {
+    :leaf => "leaf"
+    :list(size) => "list {size}"
+    :record(names) => "record {names.value}"
+    :map(keys) => "map {keys.value}"
+    :case(name, size) => "case {name.value} {size}"
+    :fixed(value) => "fixed {value.value}"
+  }
+}
+
+pub data Difference { path: Text, expected: Text, found: Text }
+
+// Each path that both have, and where they have different things, in leaf order.
+pub fn Model.differences(self, other: Model) -> List<Difference> {
+  theirs = Map.of_pairs(other.parts())
+  @parts()
+    .filter(((path, part)) => theirs.has(path) and theirs[path].label() != part.label())
+    .map(((path, part)) => Difference { path, expected: part.label(), found: theirs[path].label() })
+}
+
+pub fn Model.first_difference(self, other: Model) -> Difference? { @differences(other).first() }
+
+// The difference that a call is refused for, if it is.
+pub fn refused_for(call: fn() fails Mismatch) -> Difference? {
+  call() catch mismatch {
+    expected = match mismatch.expected {
+      :node(node) => label_of(node)
+      :described(words) => words
+    }
+
+    return Difference { path: "{mismatch.path}", expected, found: label_of(mismatch.found) }
   }
 
-  var lines: List<(Text, Text)> = [(path, "{kind} {@children().map(child => child.0)}")]
-  for (step, child) in @children() { lines.append(child.outline(path + step)) }
-  lines
-}
-
-pub fn Model.first_difference(self, other: Model) -> Text? {
-  theirs = other.outline()
-  @outline().first_where(line => not theirs.has(line))?.0
-}
-
-// The path at which a call is refused, if it is.
-pub fn refused_at(call: fn() fails Mismatch) -> Text? {
-  call() catch mismatch { return "{mismatch.path}" }
   none
 }
 

@@ -1,5 +1,5 @@
 import leaves { Tree }
-import ./model { Model, record, refusal, refused_at }
+import ./model { Edits, Model, record, refusal, refused_for }
 
 test "each setting covers its own branch" (shallow: Model, even: Model, odd: Model) {
   deep =
@@ -7,13 +7,10 @@ test "each setting covers its own branch" (shallow: Model, even: Model, odd: Mod
   expect shallow.tree().stretch_over(deep.tree().shape()) == deep.tree()
 }
 
-test "only a difference in a container is refused" (deep: Model, edits: List<(List<u8>, Model)>) {
-  var shallow = copy deep
-  for (route, part) in edits.first_items(3) { shallow = shallow.with_part(route, part) }
-
-  outline = deep.outline()
-  first = shallow.outline().first_where(line => line.1 != "leaf" and not outline.has(line))?.0
-  expect refused_at(() => { _ = shallow.tree().stretch_over(deep.tree().shape()) }) == first
+test "only a difference in a container is refused" (deep: Model, edits: Edits) {
+  shallow = deep.edited(edits)
+  first = deep.differences(shallow).first_where(difference => difference.found != "leaf")
+  expect refused_for(() => { _ = shallow.tree().stretch_over(deep.tree().shape()) }) == first
 }
 
 test "a setting can cover an empty branch" {
