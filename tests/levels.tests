@@ -1,5 +1,5 @@
 import leaves { Shape, Tree }
-import ./model { Model, record, refusal }
+import ./model { Edits, Model, refusal, refused_for }
 
 // Gives each pair of an outer and an inner leaf a value of its own.
 fn mix(outer: Int, inner: Int) -> Model { :leaf((outer *% 1_000_003) +% inner) }
@@ -11,6 +11,14 @@ test "transposing swaps the levels" (outer: Model, inner: Model) {
   expect outer_shape.around(inner_shape) == tree.shape()
   expect tree.transpose(outer_shape, inner_shape) == swapped
   expect swapped.transpose(inner_shape, outer_shape) == tree
+}
+
+test "levels are refused at their first difference" (outer: Model, inner: Model, edits: Edits) {
+  whole = outer.graft(_ => inner)
+  other = whole.edited(edits)
+  (outer_shape, inner_shape) = (outer.tree().shape(), inner.tree().shape())
+  expect refused_for(() => { _ = other.tree().transpose(outer_shape, inner_shape) })
+    == whole.first_difference(other)
 }
 
 test "rows become columns" {
