@@ -21,17 +21,24 @@ pub fn Shape.stack<T: Owned + Copy>(self, trees: [Tree<T>]) -> Tree<T> fails Mis
 // A shape with no leaves has no lists to measure, so it needs `count`.
 pub fn Shape.unstack<T: Owned + Copy>(self, stacked: Tree<T>, count: Size? = none) -> List<Tree<T>>
     fails Mismatch | UnknownCount {
-  size = count else first_list_size(@skeleton, stacked) else fail UnknownCount {}
+  // A count is tested against the first list before `Shape.list` takes memory for that many leaves.
+  size = first_list_size(@skeleton, stacked, count) else count else fail UnknownCount {}
   stacked.transpose(self, Shape.list(size)).children()
 }
 
 // The size of the list that's in place of the skeleton's first leaf, or none if it has no leaves.
-fn first_list_size<T: Owned + Copy>(skeleton: Tree<()>, stacked: Tree<T>) -> Size? fails Mismatch {
-  :branch(branch) = skeleton else return stacked.list_items().size
+fn first_list_size<T: Owned + Copy>(skeleton: Tree<()>, stacked: Tree<T>, count: Size?) -> Size?
+    fails Mismatch {
+  claim if succeeds { result is none or count is none or result == count }
+
+  :branch(branch) = skeleton else {
+    if count is some(size) { stacked.check_node(:list(size)) }
+    return stacked.list_items().size
+  }
 
   stacked.check_node(branch.node)
   for at, child in branch.children {
-    size = first_list_size(child, stacked.children()[at]) catch mismatch {
+    size = first_list_size(child, stacked.children()[at], count) catch mismatch {
       fail mismatch.under(branch.node.step(at))
     }
 

@@ -56,6 +56,15 @@ test "only lists of one size are unstacked" {
     == "at $.x[0]: expected a leaf, but found a list of 2"
 }
 
+test "a wrong count is refused, even one that's too large for memory" {
+  two = Tree.list_of_leaves([1, 2])
+  count: Size = each(1 << 40, 1 << 56)
+  expect unstack_refusal(point(two, two), count)
+    == "at $.x: expected a list of {count}, but found a list of 2"
+  expect refusal(() => try_unstacking(Shape.list(0), two, count))
+    == "at $: expected a list of 0, but found a list of 2"
+}
+
 test "empty containers before the first leaf count in the path" {
   (empty, leaf) = (Tree<Int>.list([]), Tree.leaf(0))
   shape = Tree.list([empty, point(empty, leaf)]).shape()
