@@ -49,7 +49,12 @@ pub fn Shape.check<T: Owned + Copy>(self, tree: Tree<T>) fails Mismatch {
 }
 
 // Like `check`, for when only the other tree's shape is at hand.
-pub fn Shape.check_shape(self, other: Shape) fails Mismatch { @check(other.skeleton) }
+pub fn Shape.check_shape(self, other: Shape) fails Mismatch {
+  claim succeeds == @describes(other.skeleton)
+  claim if fails mismatch { mismatch.is_first_between(@skeleton, other.skeleton, :exact) }
+
+  @check(other.skeleton)
+}
 
 fn first_mismatch<A: Owned + Copy, B: Owned + Copy>(a: Tree<A>, b: Tree<B>, fit: Fit) -> Mismatch? {
   claim (result is none) == fits(a, b, fit)

@@ -29,6 +29,11 @@ fn field_text(name: Str) -> Text {
 // The step that leads to the child at this position.
 pub fn Node.step(self, position: Size) -> Step {
   require position < @child_count()
+  claim match result {
+    :index(index) => self is :list(_) | :case(_, _) and index == position
+    :field(name) => self is :record(names) and name == names[position]
+    :key(key) => self is :map(keys) and key == keys[position]
+  }
 
   match self {
     :leaf | :fixed(_) => never

@@ -106,6 +106,7 @@ fn Tree.without_values(self, edit leaf_count: Size) -> Tree<()> {
 // Makes the tree that has this shape and these leaves, which may be of any type.
 pub fn Shape.rebuild<T: Owned + Copy>(self, leaves: [T]) -> Tree<T> fails WrongLeafCount {
   claim fails == (leaves.size != @leaf_count)
+  claim if fails wrong { wrong.expected == @leaf_count and wrong.found == leaves.size }
   claim if succeeds { @describes(result) and identical(result.leaf_list(), leaves) }
 
   if leaves.size != @leaf_count {

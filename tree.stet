@@ -45,14 +45,37 @@ fn branch_of<T: Owned + Copy>(take node: Node, take children: List<Tree<T>>) -> 
   :branch(Frozen.of(Branch { node, children }))
 }
 
-pub fn Tree.list(take items: List<Tree<T>>) -> Tree<T> { branch_of(:list(items.size), items) }
+pub fn Tree.list(take items: List<Tree<T>>) -> Tree<T> {
+  claim result is :branch(branch)
+    and branch.node == :list((old items).size)
+    and identical(branch.children, old items)
+
+  branch_of(:list(items.size), items)
+}
 
 pub fn Tree.list_of_leaves(values: [T]) -> Tree<T> {
+  claim result.node() == :list(values.size)
+  claim every i, child in result.children() {
+    child is :leaf(value) and identical(value, values[i])
+  }
+
   Tree.list(values.map(value => Tree<T>.leaf(value)))
 }
 
 // Fields keep the order that they're given in, which is part of the record's shape.
 pub fn Tree.record(fields: [(Str, Tree<T>)]) -> Tree<T> fails DuplicateField {
+  claim fails == any i in 0..fields.size {
+    any j in 0..i { fields[i].0 == fields[j].0 }
+  }
+
+  claim if succeeds {
+    result.node() is :record(names)
+      and names.size == fields.size
+      and every i, (name, child) in fields {
+        names[i] == name and identical(result.children()[i], child)
+      }
+  }
+
   var seen = Set<Text>()
   for (name, _) in fields {
     if not seen.add(name) { fail DuplicateField { name } }
@@ -102,6 +125,8 @@ fn sorted_keys<V>(entries: Map<MapKey, V>) -> List<MapKey> {
 }
 
 pub fn Tree.node(self) -> Node {
+  claim if self is :branch(branch) { result == branch.node } else { result is :leaf }
+
   match self {
     :leaf(_) => :leaf
     :branch(branch) => branch.node
@@ -110,6 +135,8 @@ pub fn Tree.node(self) -> Node {
 
 // The trees directly inside this one, in leaf order.
 pub fn Tree.children(self) -> [Tree<T>] {
+  claim if self is :branch(branch) { identical(result, branch.children) } else { result.size == 0 }
+
   match self {
     :leaf(_) => []
     :branch(branch) => branch.children
