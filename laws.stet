@@ -133,3 +133,21 @@ proof fn nesting_has_levels<T: Owned + Copy>(
     }
   }
 }
+
+proof fn lists_are_a_level<T: Owned + Copy>(
+  tree: Tree<T>,
+  skeleton: Tree<()>,
+  list: Tree<()>,
+  size: Size,
+) {
+  require list.node() == :list(size) and every item in list.children() { item is :leaf(_) }
+  claim has_lists(tree, skeleton, size) == has_levels(tree, skeleton, list)
+
+  if skeleton is :branch(mine) and tree is :branch(theirs) and mine.node == theirs.node {
+    prove every i, child in mine.children {
+      has_lists(theirs.children[i], child, size) == has_levels(theirs.children[i], child, list)
+    } by {
+      lists_are_a_level(theirs.children[i], child, list, size)
+    }
+  }
+}

@@ -9,12 +9,45 @@ UnknownCount is Shown {
   }
 }
 
+// Whether `tree` is `skeleton`, with a list of `size` leaves in place of each leaf.
+pub spec fn has_lists<T: Owned + Copy>(tree: Tree<T>, skeleton: Tree<()>, size: Int) -> Bool {
+  match skeleton {
+    :leaf(_) => tree is :branch(list)
+      and list.node is :list(found)
+      and found == size
+      and every item in list.children { item is :leaf(_) }
+    :branch(mine) => tree is :branch(theirs)
+      and mine.node == theirs.node
+      and every i, child in mine.children { has_lists(theirs.children[i], child, size) }
+  }
+}
+
+// Whether the trees have this shape, and `stacked` has the list of their values at each leaf.
+pub spec fn Shape.is_stack<T: Owned + Copy>(self, stacked: Tree<T>, trees: [Tree<T>]) -> Bool {
+  by_tree = trees.flat_map(tree => tree.leaf_list())
+  (every tree in trees { @describes(tree) })
+    and has_lists(stacked, @skeleton, trees.size)
+    and is_transposed(stacked.leaf_list(), by_tree, trees.size, @leaf_count)
+}
+
 // Turns trees of this shape into one tree that has, in place of each leaf, the list of their values
 // there. A mismatch's path begins with the index of the tree that doesn't fit.
 pub fn Shape.stack<T: Owned + Copy>(self, trees: [Tree<T>]) -> Tree<T> fails Mismatch {
   claim succeeds == every tree in trees { @describes(tree) }
+  claim if succeeds { @is_stack(result, trees) }
+  claim if fails mismatch {
+    steps = mismatch.path.steps
+    steps.first() is some(:index(at))
+      and at < trees.size
+      and (every tree in trees[..at] { @describes(tree) })
+      and mismatch.expected is :node(expected)
+      and first_disagree_at(@skeleton, trees[at], :exact, steps[1..], expected, mismatch.found)
+  }
 
-  Tree.list(trees).transpose(Shape.list(trees.size), self)
+  list = Shape.list(trees.size)
+  stacked = Tree.list(trees).transpose(list, self)
+  proof lists_are_a_level(stacked, @skeleton, list.skeleton, trees.size)
+  stacked
 }
 
 // Undoes `stack`. The lists must all have the same size, which must be `count` if that's given.
