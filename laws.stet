@@ -35,14 +35,16 @@ pub proof fn transposing_twice_changes_nothing(tree: Tree<F64>, outer: Shape, in
   }
 }
 
-// Unstacking gives the very trees that were stacked. This doesn't cover finding the count.
-pub proof fn unstacking_undoes_stacking(shape: Shape, trees: List<Tree<F64>>) {
-  claim if shape.stack(trees) returns stacked and Shape.list(trees.size) returns list {
-    has_levels(stacked, shape.skeleton, list.skeleton)  // So unstacking isn't refused.
-      and if shape.unstack(stacked, trees.size) returns back { identical(back, trees) }
+// Unstacking gives the very trees that were stacked. Only a shape with no leaves needs their count.
+pub proof fn unstacking_undoes_stacking(shape: Shape, trees: List<Tree<F64>>, count: Size?) {
+  require if count is none { shape.leaf_count > 0 } else { count == trees.size }
+  claim if shape.stack(trees) returns stacked {
+    has_lists(stacked, shape.skeleton, trees.size)  // So unstacking isn't refused.
+      and if shape.unstack(stacked, count) returns back { identical(back, trees) }
   }
 
-  if Shape.list(trees.size) returns list {
+  if shape.stack(trees) returns stacked and Shape.list(trees.size) returns list {
+    if count is none { first_leaf_has_a_list(stacked, shape.skeleton, trees.size) }
     transposing_twice_changes_nothing(Tree.list(trees), list, shape)
   }
 }
@@ -149,5 +151,15 @@ proof fn lists_are_a_level<T: Owned + Copy>(
     } by {
       lists_are_a_level(theirs.children[i], child, list, size)
     }
+  }
+}
+
+proof fn first_leaf_has_a_list<T: Owned + Copy>(tree: Tree<T>, skeleton: Tree<()>, size: Size) {
+  require has_lists(tree, skeleton, size) and skeleton.leaf_list().size > 0
+  claim at_first_leaf(skeleton, tree) == :list(size)
+
+  if skeleton is :branch(mine)
+      and mine.children.find_where(child => child.leaf_list().size > 0) is some(at) {
+    first_leaf_has_a_list(tree.children()[at], mine.children[at], size)
   }
 }

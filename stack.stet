@@ -50,19 +50,61 @@ pub fn Shape.stack<T: Owned + Copy>(self, trees: [Tree<T>]) -> Tree<T> fails Mis
   stacked
 }
 
+// What `tree` has in place of the skeleton's first leaf, if it has that place.
+pub spec fn at_first_leaf<T: Owned + Copy>(skeleton: Tree<()>, tree: Tree<T>) -> Node? {
+  :branch(mine) = skeleton else return tree.node()
+  at = try mine.children.find_where(child => child.leaf_list().size > 0)
+  at_first_leaf(mine.children[at], try tree.children().get(at))
+}
+
+// The size that `unstack` expects of every list.
+pub spec fn Shape.list_size<T: Owned + Copy>(self, stacked: Tree<T>, count: Size?) -> Size {
+  count else if at_first_leaf(@skeleton, stacked) is some(:list(size)) { size } else { 0 }
+}
+
 // Undoes `stack`. The lists must all have the same size, which must be `count` if that's given.
 // A shape with no leaves has no lists to measure, so it needs `count`.
 pub fn Shape.unstack<T: Owned + Copy>(self, stacked: Tree<T>, count: Size? = none) -> List<Tree<T>>
     fails Mismatch | UnknownCount {
+  spec wanted = @list_size(stacked, count)
+  spec is_fit = has_lists(stacked, @skeleton, wanted)
+
+  claim (fails Mismatch) == not is_fit
+  claim (fails UnknownCount) == (is_fit and count is none and @leaf_count == 0)
+  claim if succeeds { result.size == wanted and @is_stack(stacked, result) }
+
+  // However the size is found, lists that all have one size are accepted.
+  claim every size: Size {
+    is_known = if count is none { @leaf_count > 0 } else { count == size }
+    if is_known and has_lists(stacked, @skeleton, size) { succeeds and result.size == size }
+  } by {
+    if @leaf_count > 0 { first_leaf_has_a_list(stacked, @skeleton, size) }
+  }
+
   // A count is tested against the first list before `Shape.list` takes memory for that many leaves.
   size = first_list_size(@skeleton, stacked, count) else count else fail UnknownCount {}
-  stacked.transpose(self, Shape.list(size)).children()
+  list = Shape.list(size)
+  proof lists_are_a_level(stacked, @skeleton, list.skeleton, size)
+  stacked.transpose(self, list).children()
 }
 
 // The size of the list that's in place of the skeleton's first leaf, or none if it has no leaves.
 fn first_list_size<T: Owned + Copy>(skeleton: Tree<()>, stacked: Tree<T>, count: Size?) -> Size?
     fails Mismatch {
-  claim if succeeds { result is none or count is none or result == count }
+  claim if succeeds { (result is none) == (skeleton.leaf_list().size == 0) }
+  claim if succeeds and result is none {
+    every size: Size { has_lists(stacked, skeleton, size) }
+  }
+
+  claim if succeeds and result is some(size) {
+    at_first_leaf(skeleton, stacked) == :list(size) and (count is none or count == size)
+  }
+
+  claim if fails {
+    every size: Size {
+      if count is none or count == size { not has_lists(stacked, skeleton, size) }
+    }
+  }
 
   :branch(branch) = skeleton else {
     if count is some(size) { stacked.check_node(:list(size)) }
