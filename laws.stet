@@ -163,3 +163,40 @@ proof fn first_leaf_has_a_list<T: Owned + Copy>(tree: Tree<T>, skeleton: Tree<()
     first_leaf_has_a_list(tree.children()[at], mine.children[at], size)
   }
 }
+
+proof fn lists_are_a_nesting(
+  lists: Tree<()>,
+  whole: Tree<()>,
+  skeleton: Tree<()>,
+  list: Tree<()>,
+  size: Size,
+) {
+  require list.node() == :list(size) and every item in list.children() { item is :leaf(_) }
+  require has_lists(lists, skeleton, size) and is_nesting(whole, skeleton, list)
+  claim identical(lists, whole)
+
+  if skeleton is :branch(mine) and lists is :branch(first) and whole is :branch(second) {
+    prove every i, child in mine.children { identical(first.children[i], second.children[i]) } by {
+      lists_are_a_nesting(first.children[i], second.children[i], child, list, size)
+    }
+  }
+}
+
+proof fn same_lists_same_shape<T: Owned + Copy>(
+  lists: Tree<()>,
+  tree: Tree<T>,
+  skeleton: Tree<()>,
+  size: Int,
+) {
+  about has_lists(lists, skeleton, size), has_lists(tree, skeleton, size)
+
+  require has_lists(lists, skeleton, size) and has_lists(tree, skeleton, size)
+
+  claim same_shape(lists, tree)
+
+  if skeleton is :branch(mine) and lists is :branch(first) and tree is :branch(second) {
+    prove every i, child in mine.children { same_shape(first.children[i], second.children[i]) } by {
+      same_lists_same_shape(first.children[i], second.children[i], child, size)
+    }
+  }
+}

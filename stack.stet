@@ -62,6 +62,27 @@ pub spec fn Shape.list_size<T: Owned + Copy>(self, stacked: Tree<T>, count: Size
   count else if at_first_leaf(@skeleton, stacked) is some(:list(size)) { size } else { 0 }
 }
 
+// Whether this is the first place where `stacked` isn't the skeleton with lists of `size`. Where
+// there's no list at all, it may ask for "a list" and leave out the size.
+pub spec fn Mismatch.is_first_against_lists<T: Owned + Copy>(
+  self,
+  skeleton: Tree<()>,
+  stacked: Tree<T>,
+  size: Size,
+) -> Bool {
+  expected: Node = match @expected {
+    :node(node) => node
+    :described(words) if words == "a list" and @found is not :list(_) => :list(size)
+    :described(_) => return false
+  }
+
+  not has_lists(stacked, skeleton, size) and every lists: Tree<()> {
+    if has_lists(lists, skeleton, size) {
+      first_disagree_at(lists, stacked, :exact, @path.steps, expected, @found)
+    }
+  }
+}
+
 // Undoes `stack`. The lists must all have the same size, which must be `count` if that's given.
 // A shape with no leaves has no lists to measure, so it needs `count`.
 pub fn Shape.unstack<T: Owned + Copy>(self, stacked: Tree<T>, count: Size? = none) -> List<Tree<T>>
@@ -72,6 +93,7 @@ pub fn Shape.unstack<T: Owned + Copy>(self, stacked: Tree<T>, count: Size? = non
   claim (fails Mismatch) == not is_fit
   claim (fails UnknownCount) == (is_fit and count is none and @leaf_count == 0)
   claim if succeeds { result.size == wanted and @is_stack(stacked, result) }
+  claim if fails Mismatch(mismatch) { mismatch.is_first_against_lists(@skeleton, stacked, wanted) }
 
   // However the size is found, lists that all have one size are accepted.
   claim every size: Size {
@@ -85,6 +107,14 @@ pub fn Shape.unstack<T: Owned + Copy>(self, stacked: Tree<T>, count: Size? = non
   size = first_list_size(@skeleton, stacked, count) else count else fail UnknownCount {}
   list = Shape.list(size)
   proof lists_are_a_level(stacked, @skeleton, list.skeleton, size)
+  proof if @around(list) returns whole {
+    prove every lists: Tree<()> {
+      if has_lists(lists, @skeleton, size) { identical(lists, whole.skeleton) }
+    } by {
+      lists_are_a_nesting(lists, whole.skeleton, @skeleton, list.skeleton, size)
+    }
+  }
+
   stacked.transpose(self, list).children()
 }
 
@@ -92,17 +122,18 @@ pub fn Shape.unstack<T: Owned + Copy>(self, stacked: Tree<T>, count: Size? = non
 fn first_list_size<T: Owned + Copy>(skeleton: Tree<()>, stacked: Tree<T>, count: Size?) -> Size?
     fails Mismatch {
   claim if succeeds { (result is none) == (skeleton.leaf_list().size == 0) }
-  claim if succeeds and result is none {
-    every size: Size { has_lists(stacked, skeleton, size) }
-  }
-
   claim if succeeds and result is some(size) {
     at_first_leaf(skeleton, stacked) == :list(size) and (count is none or count == size)
   }
 
-  claim if fails {
-    every size: Size {
-      if count is none or count == size { not has_lists(stacked, skeleton, size) }
+  claim every size: Size {
+    if succeeds and result is none { has_lists(stacked, skeleton, size) }
+  }
+
+  // What's refused here would be refused in the same place, whatever the size turned out to be.
+  claim every size: Size {
+    if fails mismatch and (count is none or count == size) {
+      mismatch.is_first_against_lists(skeleton, stacked, size)
     }
   }
 
