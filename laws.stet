@@ -9,6 +9,34 @@ pub proof fn insertion_order_is_ignored(a: Map<MapKey, Tree<F64>>, b: Map<MapKey
   same_members_sorted(sorted_keys(a), sorted_keys(b), (x, y) => x < y)
 }
 
+// So do maps that are given to `Tree.map`, with keys of the caller's own type.
+pub proof fn map_ignores_insertion_order<T: Owned + Copy, K: Key + AsKey>(
+  a: Map<K, Tree<T>>,
+  b: Map<K, Tree<T>>,
+) {
+  require every key: K { identical(a.get(key), b.get(key)) }
+  claim if Tree.map(a) returns first and Tree.map(b) returns second { identical(first, second) }
+
+  if Tree.map(a) returns first and Tree.map(b) returns second { entries_decide(first, second) }
+}
+
+pub spec fn give_same_tree<T: Leaf, V: Nested<T>>(a: V, b: V) -> Bool {
+  Tree<T>.of(a) returns _ and Tree<T>.of(b) returns _ and identical(Tree<T>.of(a), Tree<T>.of(b))
+}
+
+// And so do those that are given to `Tree.of`. Their values only have to give the same trees, so
+// they may be maps in different orders too.
+pub proof fn converting_ignores_insertion_order<T: Leaf, K: Key + AsKey, V: Nested<T>>(
+  a: Map<K, V>,
+  b: Map<K, V>,
+) {
+  require every key, _ in b { a.has(key) }
+  require every key, value in a { b.has(key) and give_same_tree<T, V>(value, b[key]) }
+  claim if Tree<T>.of(a) returns first and Tree<T>.of(b) returns second { identical(first, second) }
+
+  if Tree<T>.of(a) returns first and Tree<T>.of(b) returns second { entries_decide(first, second) }
+}
+
 // Taking a tree apart and rebuilding it gives the very same tree, even if it has a NaN.
 pub proof fn rebuilding_undoes_flattening(tree: Tree<F64>) {
   claim if tree.flatten() returns (leaves, shape) { identical(shape.rebuild(leaves), tree) }
@@ -198,5 +226,16 @@ proof fn same_lists_same_shape<T: Owned + Copy>(
     prove every i, child in mine.children { same_shape(first.children[i], second.children[i]) } by {
       same_lists_same_shape(first.children[i], second.children[i], child, size)
     }
+  }
+}
+
+// Only one tree has a given set of entries.
+proof fn entries_decide<T: Owned + Copy>(a: Tree<T>, b: Tree<T>) {
+  require a.node() is :map(keys) and every i, key in keys { b.has_entry(key, a.children()[i]) }
+  require b.node() is :map(keys) and every i, key in keys { a.has_entry(key, b.children()[i]) }
+  claim identical(a, b)
+
+  if a.node() is :map(mine) and b.node() is :map(theirs) {
+    same_members_sorted(mine.value, theirs.value, (x, y) => x < y)
   }
 }

@@ -77,7 +77,12 @@ pub Array<V: Nested<T> + Copy, n> is Nested {
 }
 
 pub Map<K: Key + AsKey, V: Nested<T>> is Nested {
-  fn to_tree(self) -> Tree<T> { map_of(self, value => value.to_tree()) }
+  fn to_tree(self) -> Tree<T> {
+    claim result.has_keys_of(self)
+    claim every key, value in self { result.has_entry(MapKey.of(key), value.to_tree()) }
+
+    map_of(self, value => value.to_tree())
+  }
 
   fn from_tree(tree: Tree<T>) -> Self {
     :map(written) = tree.node() else fail tree.mismatch(:described("a map"))

@@ -85,8 +85,25 @@ pub fn Tree.record(fields: [(Str, Tree<T>)]) -> Tree<T> fails DuplicateField {
   branch_of(:record(Frozen.of(names)), fields.map(field => field.1))
 }
 
+// Whether this is a map that has `child` under `key`.
+pub spec fn Tree.has_entry(self, key: MapKey, child: Tree<T>) -> Bool {
+  self is :branch(branch)
+    and branch.node is :map(keys)
+    and any i, each in keys { each == key and identical(branch.children[i], child) }
+}
+
+// Whether this is a map with as many keys as `entries`, and none that isn't in `entries`.
+pub spec fn Tree.has_keys_of<T: Owned + Copy, K: Key + AsKey, V>(self, entries: Map<K, V>) -> Bool {
+  @node() is :map(keys) and keys.size == entries.size and every written in keys {
+    any key, _ in entries { MapKey.of(key) == written }
+  }
+}
+
 // Entries are put in the order of their keys.
 pub fn Tree.map<T: Owned + Copy, K: Key + AsKey>(entries: Map<K, Tree<T>>) -> Tree<T> {
+  claim result.has_keys_of(entries)
+  claim every key, child in entries { result.has_entry(MapKey.of(key), child) }
+
   map_of(entries, child => child)
 }
 
@@ -94,8 +111,20 @@ fn map_of<T: Owned + Copy, K: Key + AsKey, V>(
   entries: Map<K, V>,
   tree_of: fn(V) -> Tree<T>,
 ) -> Tree<T> {
+  claim result.has_keys_of(entries)
+  claim every key, value in entries { result.has_entry(MapKey.of(key), tree_of(value)) }
+
   var by_key = Map<MapKey, Tree<T>>()
   for key, value in entries {
+    invariant by_key.size + _rest.size() == entries.size
+    invariant every each, held in entries {
+      _rest.has(each) or identical(by_key.get(MapKey.of(each)), tree_of(held))
+    }
+
+    invariant every written, _ in by_key {
+      any each, _ in entries { MapKey.of(each) == written }
+    }
+
     if by_key.put(MapKey.of(key), tree_of(value)) is not none {
       panic("two different keys were written as the same MapKey")
     }

@@ -1,4 +1,5 @@
 import leaves { Leaf, Nested, Tree }
+import random
 import ./model { record, refusal }
 
 type Mass = F64 where it > 0.0
@@ -32,6 +33,20 @@ test "fields come in their declared order, and keys in ascending order" {
   expect "{Tree<F64>.of(world)}"
     == `(cells: [(body: (position: [1, 2], mass: 3), inside: [])], `
       + `heat: {(0, 9): 4, (0, 10): 5}, bounds: [6, 7])`
+}
+
+fn shuffled<K: Key + Copy, V: Copy>(entries: Map<K, V>, seed: u64) -> Map<K, V> {
+  var keys = entries.keys(), rng = random.new(seed)
+  rng.shuffle(edit keys)
+  Map.of(keys, key => (key, entries[key]))
+}
+
+test "the order of insertion makes no difference at any depth" (
+  layers: Map<Text, List<Map<(i8, Bool), Int>>>,
+  seed: u64,
+) {
+  mixed = Map.of_pairs(layers.map((name, grids) => (name, grids.map(grid => shuffled(grid, seed)))))
+  expect Tree<Int>.of(shuffled(mixed, seed)).flatten() == Tree<Int>.of(layers).flatten()
 }
 
 test "a list of records becomes a record of lists" {
