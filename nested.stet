@@ -56,7 +56,12 @@ pub List<V: Nested<T>> is Nested {
   fn to_tree(self) -> Tree<T> { Tree.list(@map(item => item.to_tree())) }
 
   fn from_tree(tree: Tree<T>) -> Self {
-    List.filled_by(tree.list_items().size, at => child_to<T, V>(tree, at))
+    // This is a loop since the prover can't tell when `List.filled_by` passes on a failure.
+    size = tree.list_items().size
+    var items = List<V>()
+    items.reserve_exact(size)
+    for at in 0..size { items.push(child_to<T, V>(tree, at)) }
+    items
   }
 }
 
@@ -85,6 +90,23 @@ pub Map<K: Key + AsKey, V: Nested<T>> is Nested {
   }
 
   fn from_tree(tree: Tree<T>) -> Self {
+    claim succeeds
+      == (tree.node() is :map(keys) and every i, key in keys {
+        key.to<K>() is not none and V.from_tree(tree.children()[i]) succeeds
+      })
+
+    claim if succeeds and tree.node() is :map(keys) {
+      every key in keys { key.to<K>() is some(own) and result.has(own) }
+    }
+
+    claim if succeeds and tree.node() is :map(keys) {
+      every own, value in result {
+        any i, key in keys {
+          key.to<K>() == own and identical(V.from_tree(tree.children()[i]), value)
+        }
+      }
+    }
+
     :map(written) = tree.node() else fail tree.mismatch(:described("a map"))
 
     // All the keys are read first, since a container's mismatch comes before its contents'.

@@ -26,3 +26,83 @@ pub proof fn every_u8_is_kept(a: u8, b: u8) { claim is_kept<u8>(a, b) }
 pub proof fn every_u16_is_kept(a: u16, b: u16) { claim is_kept<u16>(a, b) }
 pub proof fn every_u32_is_kept(a: u32, b: u32) { claim is_kept<u32>(a, b) }
 pub proof fn every_u64_is_kept(a: u64, b: u64) { claim is_kept<u64>(a, b) }
+
+pub type Species = oxygen | argon
+pub type Floor = Int where 0 <= it <= 9
+pub data Site { species: Species, floor: Floor, cell: (i16, u64), name: Text }
+
+// So no two sites have the same key.
+pub proof fn a_compound_key_reads_back(site: Site) { claim MapKey.of(site).to<Site>() == site }
+
+pub proof fn keys_are_ordered_part_by_part(a: (Bool, Int, Text), b: (Bool, Int, Text)) {
+  claim (MapKey.of(a) < MapKey.of(b)) == (a < b)
+}
+
+fn there_and_back<V: Nested<F64>>(value: V) -> V { Tree<F64>.of(value).to<V>() }
+
+pub type Mass = F64 where it > 0.0
+pub type Force = free | spring(F64, Int)
+pub data Span { low: F64, high: F64 } where low <= high
+
+pub data Body {
+  name: Text,
+  position: [F64; 3],
+  mass: Mass,
+  reach: Span,
+  charge: F64?,
+  force: Force,
+}
+
+pub proof fn an_array_comes_back(items: [F64; 5]) { claim identical(there_and_back(items), items) }
+
+pub proof fn a_list_comes_back(items: List<F64>) {
+  claim identical(there_and_back<List<F64>>(items), items)
+}
+
+pub proof fn a_record_comes_back(body: Body) { claim identical(there_and_back(body), body) }
+
+// A map comes back with the same entries, though now in the order of their keys.
+pub fn map_there_and_back(entries: Map<Int, Int>) -> Map<Int, Int> {
+  claim succeeds and every key: Int { result.get(key) == entries.get(key) }
+
+  Tree<Int>.of(entries).to<Map<Int, Int>>()
+}
+
+pub spec fn is_span(tree: Tree<F64>) -> Bool {
+  tree.node() is :record(names)
+    and names.value == ["low", "high"]
+    and tree.children() is [:leaf(low), :leaf(high)]
+    and low <= high
+}
+
+// New leaves that break a record's rule are refused, and don't stop the program.
+pub fn span_from(tree: Tree<F64>) -> Span {
+  claim never panics
+  claim succeeds == is_span(tree)
+
+  tree.to<Span>()
+}
+
+pub type Layers = Map<Text, Map<(Int, Int), Int>>
+
+// `==` ignores the order of a map's entries, at both levels.
+pub proof fn equal_maps_of_maps_give_one_tree(a: Layers, b: Layers) {
+  require a == b
+  require every name, grid in a {
+    Tree<Int>.of(grid) returns _ and Tree<Int>.of(b[name]) returns _
+  }
+
+  claim if Tree<Int>.of(a) returns first and Tree<Int>.of(b) returns second {
+    identical(first, second)
+  }
+
+  if Tree<Int>.of(a) returns _ and Tree<Int>.of(b) returns _ {
+    prove every name, grid in a {
+      leaves.give_same_tree<Int, Map<(Int, Int), Int>>(grid, b[name])
+    } by {
+      leaves.converting_ignores_insertion_order<Int, (Int, Int), Int>(grid, b[name])
+    }
+
+    leaves.converting_ignores_insertion_order<Int, Text, Map<(Int, Int), Int>>(a, b)
+  }
+}
