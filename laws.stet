@@ -192,6 +192,16 @@ proof fn first_leaf_has_a_list<T: Owned + Copy>(tree: Tree<T>, skeleton: Tree<()
   }
 }
 
+proof fn only_nesting_has_lists(whole: Tree<()>, skeleton: Tree<()>, list: Tree<()>, size: Size) {
+  require list.node() == :list(size) and every item in list.children() { item is :leaf(_) }
+  require is_nesting(whole, skeleton, list)
+  claim every lists: Tree<()> {
+    if has_lists(lists, skeleton, size) { identical(lists, whole) }
+  } by {
+    lists_are_a_nesting(lists, whole, skeleton, list, size)
+  }
+}
+
 proof fn lists_are_a_nesting(
   lists: Tree<()>,
   whole: Tree<()>,

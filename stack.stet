@@ -108,11 +108,7 @@ pub fn Shape.unstack<T: Owned + Copy>(self, stacked: Tree<T>, count: Size? = non
   list = Shape.list(size)
   proof lists_are_a_level(stacked, @skeleton, list.skeleton, size)
   proof if @around(list) returns whole {
-    prove every lists: Tree<()> {
-      if has_lists(lists, @skeleton, size) { identical(lists, whole.skeleton) }
-    } by {
-      lists_are_a_nesting(lists, whole.skeleton, @skeleton, list.skeleton, size)
-    }
+    only_nesting_has_lists(whole.skeleton, @skeleton, list.skeleton, size)
   }
 
   stacked.transpose(self, list).children()
