@@ -1,5 +1,5 @@
 import leaves { MapKey, Tree, TreePath }
-import ./model { Model, record }
+import ./model { Edits, Model, record }
 
 test "each leaf has a path that leads to it" (sample: Model) {
   tree = sample.tree()
@@ -8,11 +8,21 @@ test "each leaf has a path that leads to it" (sample: Model) {
   for i, value in tree.leaves() { expect tree.at(paths[i]) == Tree.leaf(value) }
 }
 
+test "a refusal's path leads to the two nodes that it names" (sample: Model, edits: Edits) {
+  (mine, theirs) = (sample.tree(), sample.edited(edits).tree())
+  mine.shape().check(theirs) catch mismatch {
+    expect mismatch.expected is :node(expected) and mine.at(mismatch.path)?.node() == expected
+    expect theirs.at(mismatch.path)?.node() == mismatch.found
+  }
+}
+
 test "a path that isn't in the tree leads nowhere" {
   gases = Tree.map(Map.of_pairs([(1, Tree.leaf(5)), (3, Tree.leaf(6))]))
   tree = Tree.list([gases])
   expect tree.at(TreePath { steps: [:index(0)] }) == gases
   expect tree.at(TreePath { steps: [:index(1)] }) is none
+  expect tree.at(TreePath { steps: [:key(MapKey.of(0))] }) is none
+  expect tree.at(TreePath { steps: [:index(0), :key(MapKey.of(1)), :index(0)] }) is none
   expect tree.at(TreePath { steps: [:field("x")] }) is none
   expect tree.at(TreePath { steps: [:index(0), :index(1)] }) is none
   expect tree.at(TreePath { steps: [:index(0), :key(MapKey.of(each(0, 2, 4)))] }) is none

@@ -1,5 +1,7 @@
-import leaves { DuplicateField, Tree }
+import leaves { Discrete, DuplicateField, Scalar, Tree }
 import random
+import sim
+import tasks
 
 test "lists, records and maps print differently, even when they're empty" {
   tree = Tree<Int>.record([
@@ -13,6 +15,13 @@ test "lists, records and maps print differently, even when they're empty" {
 
 test "a record can't have a field twice" {
   expect Tree<Int>.record([("x", :leaf(1)), ("x", :leaf(2))]) fails DuplicateField { name: "x" }
+  expect Tree<Int>.record([
+    ("w", :leaf(0)),
+    ("x", :leaf(1)),
+    ("y", :leaf(2)),
+    ("x", :leaf(3)),
+  ]) fails DuplicateField { name: "x" }
+  expect "{DuplicateField { name: "x" }}" == `the record has two fields named "x"`
 }
 
 test "the order of insertion makes no difference" (entries: Map<Text, Int>, seed: u64) {
@@ -23,4 +32,18 @@ test "the order of insertion makes no difference" (entries: Map<Text, Int>, seed
   tree = Tree.map(Map.of_pairs(shuffled))
   expect tree == Tree.map(Map.of_pairs(pairs))
   expect tree.children() == entries.keys().sorted().map(key => Tree.leaf(entries[key]))
+}
+
+// This breaks Discrete's rule, by giving "A" and "a" one Scalar.
+data Caseless { name: Text }
+
+Caseless is Discrete {
+  fn to_scalar(self) -> Scalar { Scalar.of_text(@name.lower_ascii()) }
+  fn from_scalar(scalar: Scalar) -> Caseless? { Caseless { name: try scalar.as_text() } }
+}
+
+test "keys that collide panic, or the order of insertion would pick a winner" {
+  sim.allow_panics(1)
+  entries = Map.of(["A", "a"], name => (Caseless { name }, Tree.leaf(1)))
+  expect tasks.isolated(() => Tree.map(entries).leaves()) fails tasks.StopReport(_)
 }
