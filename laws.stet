@@ -197,26 +197,6 @@ proof fn only_nesting_has_lists(whole: Tree<()>, skeleton: Tree<()>, list: Tree<
   require is_nesting(whole, skeleton, list)
   claim every lists: Tree<()> {
     if has_lists(lists, skeleton, size) { identical(lists, whole) }
-  } by {
-    lists_are_a_nesting(lists, whole, skeleton, list, size)
-  }
-}
-
-proof fn lists_are_a_nesting(
-  lists: Tree<()>,
-  whole: Tree<()>,
-  skeleton: Tree<()>,
-  list: Tree<()>,
-  size: Size,
-) {
-  require list.node() == :list(size) and every item in list.children() { item is :leaf(_) }
-  require has_lists(lists, skeleton, size) and is_nesting(whole, skeleton, list)
-  claim identical(lists, whole)
-
-  if skeleton is :branch(mine) and lists is :branch(first) and whole is :branch(second) {
-    prove every i, child in mine.children { identical(first.children[i], second.children[i]) } by {
-      lists_are_a_nesting(first.children[i], second.children[i], child, list, size)
-    }
   }
 }
 
