@@ -41,7 +41,7 @@ pub proof fn keys_are_ordered_part_by_part(a: (Bool, Int, Text), b: (Bool, Int, 
 fn there_and_back<V: Nested<F64>>(value: V) -> V { Tree<F64>.of(value).to<V>() }
 
 pub type Mass = F64 where it > 0.0
-pub type Force = free | spring(F64, Int)
+pub type Force = free | spring(F64, F64, F64) | tether(Int)
 pub data Span { low: F64, high: F64 } where low <= high
 
 pub data Body {
@@ -51,6 +51,11 @@ pub data Body {
   reach: Span,
   charge: F64?,
   force: Force,
+}
+
+pub proof fn an_f32_comes_back(x: F32) {
+  claim Tree<F32>.of(x) is :leaf(leaf) and identical(leaf, x)
+  claim identical(Tree<F32>.of(x).to<F32>(), x)
 }
 
 pub proof fn an_array_comes_back(items: [F64; 5]) { claim identical(there_and_back(items), items) }

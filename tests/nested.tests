@@ -1,6 +1,6 @@
 import leaves { Leaf, Nested, Tree }
 import random
-import ./model { record, refusal }
+import ./model { Switch, near_misses, record, refusal }
 
 type Mass = F64 where it > 0.0
 data Body { position: [F64; 2], mass: Mass }
@@ -112,6 +112,39 @@ test "a container that doesn't fit is named before its contents" {
     == "at $: expected a record (position, mass), but found a record (mass, position)"
   expect complaint<Map<u8, F64>>(Tree.map(Map.of_pairs([(0, bad), (256, bad)])))
     == "at $: expected a map without the key 256, but found a map with 2 keys"
+}
+
+// If `to` took any other tree, it would have dropped or made up some of it.
+fn expect_only_own_trees<V: Nested<Int>>() {
+  var accepted = 0
+  for outer in near_misses() {
+    for inner in near_misses() {
+      tree = outer.graft(_ => inner).tree()
+      value = tree.to<V>() catch _ { continue }
+      expect Tree<Int>.of(value) == tree
+      accepted += 1
+    }
+  }
+
+  expect accepted > 0
+}
+
+data Pair { a: Int, b: Int }
+type Dial = on(Int) | off
+
+test "a type accepts only the trees of its own values" {
+  expect_only_own_trees<Int>()
+  expect_only_own_trees<u8>()
+  expect_only_own_trees<List<Int>>()
+  expect_only_own_trees<[Int; 2]>()
+  expect_only_own_trees<(Int, Int)>()
+  expect_only_own_trees<()>()
+  expect_only_own_trees<Pair>()
+  expect_only_own_trees<Vacuum>()
+  expect_only_own_trees<Map<u8, Int>>()
+  expect_only_own_trees<Switch>()
+  expect_only_own_trees<Dial>()
+  expect_only_own_trees<Meters>()
 }
 
 data Span { low: F64, high: F64 } where low <= high

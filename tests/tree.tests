@@ -2,6 +2,7 @@ import leaves { Discrete, DuplicateField, Scalar, Tree }
 import random
 import sim
 import tasks
+import ./model { near_misses }
 
 test "lists, records and maps print differently, even when they're empty" {
   tree = Tree<Int>.record([
@@ -11,6 +12,13 @@ test "lists, records and maps print differently, even when they're empty" {
   ])
 
   expect "{tree}" == `(z: [1, 2], a: {9: 4, 10: 3}, empty: [[], (), {}])`
+}
+
+test "every kind of node counts its children" {
+  for sample in near_misses() {
+    expect sample.tree().children() == sample.children().map(child => child.1.tree())
+    expect sample.tree().node().child_count() == sample.children().size
+  }
 }
 
 test "a record can't have a field twice" {
