@@ -28,4 +28,7 @@
 - Only a leaf stretches: a list of one doesn't fit a list of three. A setting over a branch that has
   no leaves is accepted, and appears nowhere in the result.
 - A path in `stack`'s refusal begins with the index of the tree that doesn't fit.
+- Without a count, `unstack` takes the size of the list that's in place of the first leaf, so it's a
+  later list of another size that's refused.
+- `to` reports a record's broken `where` at the record's own path, and only once all its fields fit.
 - Stacking no trees gives an empty list in place of each leaf.

@@ -71,28 +71,60 @@ cases, or tuples and records of those. `to` checks your types' `where` rules.
 
 ## What's proved
 
-- Taking a tree apart and rebuilding it gives the very same tree, empty containers and NaNs included.
-- `rebuild` fails exactly when the number of leaves is wrong. Otherwise its tree has that shape, and
-  those leaves in order.
-- Every map in a tree has its keys in ascending order, and the same entries give the same tree
-  however they were inserted. Converting your keys to the tree's own is only tested.
-- `check`, `stretch_over`, `transpose` and `stack` refuse exactly the trees that don't fit. The first
-  three report the first place in leaf order where they disagree. Naming each step of that path is
-  only tested.
-- A stretched tree has the shape that was asked for, and each leaf has the setting that's above it.
-- `transpose` swaps the two levels and puts each leaf in its swapped place. Swapping back gives the
-  tree that you started with.
-- Given the count, `unstack` returns the trees that were stacked. Finding the count is only tested.
+For every tree and shape:
 
-The proofs are checked for leaves of F64, or of Int for stretching, and cover the calls that return.
-`Tree.of`, `to`, what the hand builders put in a tree, `paths`, `at`, printing, the path in `stack`'s
-refusals and all of `unstack`'s are only tested, largely on generated values and against a plain
-model.
+- Taking a tree apart and rebuilding it gives the very same tree, empty containers and NaNs included.
+- `rebuild` fails exactly when the number of leaves is wrong, and reports both numbers. Otherwise its
+  tree has that shape, and those leaves in order.
+- A tree that's built by hand holds what you gave it. `Tree.record` fails exactly when a field's name
+  is repeated.
+- Every map in a tree has its keys in ascending order. `Tree.map` and `Tree.of` give the same tree
+  for maps with the same entries, however those were inserted, and whatever the type of their keys.
+- `check`, `check_shape`, `stretch_over`, `transpose`, `stack` and `unstack` fail with a `Mismatch`
+  for exactly the trees that don't fit. It has the first path in leaf order where they disagree, and
+  what was expected and found there.
+- A stretched tree has the shape that was asked for, and each leaf has the setting that's above it.
+- `transpose`, `stack` and `unstack` swap the two levels and put each leaf in its swapped place.
+  Transposing back gives the tree that you started with.
+- `unstack` returns the trees that were stacked. It asks for their count only if the shape has no
+  leaves.
+
+The conversions are put together anew for each type, so these are proved for every value of the
+sample types in proved.stet, and not for your own types:
+
+- A Bool, a text or an integer of each width comes back from being a leaf, a fixed value or a key,
+  and such keys are ordered as their values are. One record reads back from its key, and one tuple's
+  keys are ordered part by part.
+- `to` undoes `Tree.of` for an F32, a List, an array and a Map, and for a record that holds a text, an
+  array, a refined type, a record with a `where`, an optional and a variant.
+- For one record with a `where`, `to` never panics, and accepts exactly the trees that have its
+  fields and keep its rule.
+- The order of insertion is ignored at both levels of a map of maps.
+
+Where the proofs stop:
+
+- Apart from that one record's `to`, they cover the calls that return or fail, and don't rule out a
+  panic or running out of memory.
+- Generic code is mostly checked for leaves of F64, and for Int in `Tree.record` and `list_of_leaves`.
+
+These are only tested, mostly on generated values or against the plain model in tests/model.tests:
+
+- Converting other types, such as tuples, recursive types, Boxes and leaves of your own type, and
+  ignoring the order of insertion where maps are inside lists.
+- Which trees `to` refuses for other types, and the paths in all of its refusals.
+- `paths`, `at`, printing, and the order of keys that are plain cases.
+- That `unstack` refuses a wrong count without first taking memory for it.
+
+These are checked at run time:
+
+- `to` tests your types' `where` rules on every call.
+- `Tree.map` and `Tree.of` panic if two of a map's keys are written alike, as they can be if your own
+  line for `Discrete` or `AsKey` loses something.
 
 ## Limits
 
 - A tree so deep that it overflows the stack panics. Natively, 100,000 levels worked and a million
   didn't. So does a shape with more than 2^56 leaves.
 - `to` panics for an array type of size 0, such as `[F64; 0]`. Empty Lists are fine.
-- `Tree.of` doesn't compile for other types of std, such as Set and Duration, unless you wrap them in
-  a type that has a line for `Nested`.
+- `Tree.of` doesn't compile for other types of std, such as i128, Set and Duration, unless you wrap
+  them in a type that has a line for `Nested`.
