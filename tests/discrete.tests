@@ -1,4 +1,4 @@
-import leaves { Nested, Tree }
+import leaves { Discrete, Nested, Scalar, Tree }
 import ./model { refusal }
 
 type Force = free | spring(F64, Size) | both(Force, Force)
@@ -51,4 +51,18 @@ test "a fixed value or a case that doesn't fit the type is refused" {
     == "at $: expected the case spring or rope, but found the case free"
   expect complaint<Slack>(Tree.of(Force.spring(1.0, 2)))
     == "at $: expected the case spring with 1 value, but found the case spring with 2 values"
+}
+
+// This keeps Discrete's rules. Like most parsers, it reads more spellings than it writes.
+data Serial { number: Int }
+
+Serial is Discrete {
+  fn to_scalar(self) -> Scalar { Scalar.of_text("{@number}") }
+  fn from_scalar(scalar: Scalar) -> Serial? { Serial { number: try scalar.as_text()?.to_int() } }
+}
+
+test "two keys that read alike are refused, since one's leaves would be lost" {
+  masses = Tree<F64>.of(Map<Text, F64>.of_pairs([("7", 1.0), ("007", 2.0)]))
+  expect complaint<Map<Serial, F64>>(masses)
+    == `at $: expected a map without the key "007", but found a map with 2 keys`
 }
