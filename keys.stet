@@ -111,6 +111,8 @@ pub fn MapKey.of<K: AsKey>(key: K) -> MapKey {
 
 // Returns none unless this is the key of some K.
 pub fn MapKey.to<K: AsKey>(self) -> K? {
+  claim if result is some(key) { MapKey.of(key) == self }
+
   var used: Size = 0
   key = try K.read_key(@parts, edit used)
   if used == @parts.size { key } else { none }

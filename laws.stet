@@ -37,6 +37,11 @@ pub proof fn converting_ignores_insertion_order<T: Leaf, K: Key + AsKey, V: Nest
   if Tree<T>.of(a) returns first and Tree<T>.of(b) returns second { entries_decide(first, second) }
 }
 
+// `to` loses none of a map's entries, whatever the type of its keys.
+pub proof fn no_entry_is_lost<T: Leaf, K: Key + AsKey, V: Nested<T>>(tree: Tree<T>) {
+  claim if tree.to<Map<K, V>>() returns entries { entries.size == tree.children().size }
+}
+
 // Taking a tree apart and rebuilding it gives the very same tree, even if it has a NaN.
 pub proof fn rebuilding_undoes_flattening(tree: Tree<F64>) {
   claim if tree.flatten() returns (leaves, shape) { identical(shape.rebuild(leaves), tree) }

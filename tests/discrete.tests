@@ -66,3 +66,27 @@ test "two keys that read alike are refused, since one's leaves would be lost" {
   expect complaint<Map<Serial, F64>>(masses)
     == `at $: expected a map without the key "007", but found a map with 2 keys`
 }
+
+type Spelling = plain | padded | signed
+
+table Spelling.prefix(self) -> Str {
+  :plain  => ""
+  :padded => "0"
+  :signed => "+"
+}
+
+// Whether `to` takes this tree. If it does, it mustn't have dropped or changed any of it.
+fn is_accepted<V: Nested<F64>>(tree: Tree<F64>) -> Bool {
+  value = tree.to<V>() catch _ { return false }
+  expect Tree<F64>.of(value) == tree
+  true
+}
+
+test "a key or a fixed value is accepted only as its type writes it" (drawn: List<(Spelling, u8)>) {
+  texts = drawn.map(((spelling, number)) => "{spelling.prefix()}{number % 3}")
+  is_plain = drawn.all(each => each.0 is :plain)
+  expect is_accepted<List<Serial>>(Tree.of(texts)) == is_plain
+  expect is_accepted<Map<Serial, F64>>(Tree.of(Map.of(texts, text => (text, 0.5)))) == is_plain
+  expect is_accepted<Map<(Bool, Serial), F64>>(Tree.of(Map.of(texts, text => ((true, text), 0.5))))
+    == is_plain
+}
