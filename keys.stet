@@ -115,7 +115,9 @@ pub fn MapKey.to<K: AsKey>(self) -> K? {
 
   var used: Size = 0
   key = try K.read_key(@parts, edit used)
-  if used == @parts.size { key } else { none }
+
+  // A type may read more spellings than it writes, and two of them mustn't become one key.
+  if MapKey.of(key) == self { key } else { none }
 }
 
 // A type that can be the key of a tree's map: a Discrete type, a variant whose cases hold nothing,

@@ -95,6 +95,7 @@ pub Map<K: Key + AsKey, V: Nested<T>> is Nested {
         key.to<K>() is not none and V.from_tree(tree.children()[i]) succeeds
       })
 
+    claim if succeeds { result.size == tree.children().size }
     claim if succeeds and tree.node() is :map(keys) {
       every key in keys { key.to<K>() is some(own) and result.has(own) }
     }
@@ -115,7 +116,16 @@ pub Map<K: Key + AsKey, V: Nested<T>> is Nested {
     )
 
     var entries = Map<K, V>()
-    for at, key in take keys { _ = entries.put(key, child_to<T, V>(tree, at)) }
+    for at, key in take keys {
+      // Keys that are written differently are different, so none replaces another.
+      invariant entries.size == at
+      invariant every own, _ in entries {
+        any i in 0..at { MapKey.of(own) == written[i] }
+      }
+
+      _ = entries.put(key, child_to<T, V>(tree, at))
+    }
+
     entries
   }
 }
@@ -137,7 +147,12 @@ every Discrete is Nested {
       none
     }
 
-    if scalar is some(found) and Self.from_scalar(found) is some(value) { return value }
+    if scalar is some(found)
+        and Self.from_scalar(found) is some(value)
+        and value.to_scalar() == found {
+      return value
+    }
+
     fail tree.mismatch(:described("a fixed {Self.facts.full_name}"))
   }
 }
