@@ -31,3 +31,10 @@ test "ragged rows are refused, even with the right number of leaves" {
   expect refusal(() => { _ = ragged.transpose(Shape.list(2), Shape.list(2)) })
     == "at $[0]: expected a list of 2, but found a list of 3"
 }
+
+test "a small tree is refused for levels that no tree could fill" {
+  side = Shape.list(20_000)
+  cube = side.around(side.around(side))
+  expect refusal(() => { _ = Tree.list_of_leaves([1, 2]).transpose(side, cube) })
+    == "at $: expected a list of 20000, but found a list of 2"
+}
