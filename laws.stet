@@ -169,6 +169,84 @@ proof fn nesting_has_levels<T: Owned + Copy>(
   }
 }
 
+// A tree that fits has one leaf for each pair of an outer and an inner leaf.
+proof fn levels_multiply_counts<T: Owned + Copy>(tree: Tree<T>, outer: Tree<()>, inner: Tree<()>) {
+  require has_levels(tree, outer, inner)
+  claim tree.leaf_list().size == outer.leaf_list().size * inner.leaf_list().size
+
+  if outer is :branch(mine) and tree is :branch(theirs) {
+    prove every i, child in mine.children {
+      theirs.children[i].leaf_list().size == child.leaf_list().size * inner.leaf_list().size
+    } by {
+      levels_multiply_counts(theirs.children[i], child, inner)
+    }
+
+    counts_add_up_scaled(theirs.children, mine.children, inner.leaf_list().size)
+  } else {
+    same_shape_same_count(inner, tree)
+  }
+}
+
+proof fn counts_add_up_scaled<A: Owned + Copy, B: Owned + Copy>(
+  a: [Tree<A>],
+  b: [Tree<B>],
+  factor: Int,
+) {
+  require a.size == b.size
+    and every i in 0..a.size { a[i].leaf_list().size == b[i].leaf_list().size * factor }
+  claim a.flat_map(tree => tree.leaf_list()).size
+    == b.flat_map(tree => tree.leaf_list()).size * factor
+
+  if a.size > 0 {
+    counts_add_up_scaled(a[..a.size - 1], b[..b.size - 1], factor)
+  }
+}
+
+// So `transpose` refuses a tree just as `check` would, if the levels were put together.
+pub proof fn nesting_disagrees_alike<T: Owned + Copy>(
+  whole: Tree<()>,
+  outer: Tree<()>,
+  inner: Tree<()>,
+  tree: Tree<T>,
+  steps: [Step],
+  expected: Node,
+  found: Node,
+) {
+  require is_nesting(whole, outer, inner)
+  require levels_disagree_at(tree, outer, inner, steps, expected, found)
+  claim first_disagree_at(whole, tree, :exact, steps, expected, found)
+
+  if steps.size > 0
+      and outer is :branch(top)
+      and whole is :branch(all)
+      and tree is :branch(theirs) {
+    prove every i, child in top.children {
+      same_shape(all.children[i], theirs.children[i])
+        == has_levels(theirs.children[i], child, inner)
+    } by {
+      nesting_has_levels(all.children[i], child, inner, theirs.children[i])
+    }
+
+    prove every i, child in top.children {
+      if levels_disagree_at(theirs.children[i], child, inner, steps[1..], expected, found) {
+        first_disagree_at(all.children[i], theirs.children[i], :exact, steps[1..], expected, found)
+      }
+    } by {
+      if levels_disagree_at(theirs.children[i], child, inner, steps[1..], expected, found) {
+        nesting_disagrees_alike(
+          all.children[i],
+          child,
+          inner,
+          theirs.children[i],
+          steps[1..],
+          expected,
+          found,
+        )
+      }
+    }
+  }
+}
+
 proof fn lists_are_a_level<T: Owned + Copy>(
   tree: Tree<T>,
   skeleton: Tree<()>,
@@ -197,11 +275,36 @@ proof fn first_leaf_has_a_list<T: Owned + Copy>(tree: Tree<T>, skeleton: Tree<()
   }
 }
 
-proof fn only_nesting_has_lists(whole: Tree<()>, skeleton: Tree<()>, list: Tree<()>, size: Size) {
+proof fn lists_are_a_nesting(lists: Tree<()>, skeleton: Tree<()>, list: Tree<()>, size: Size) {
   require list.node() == :list(size) and every item in list.children() { item is :leaf(_) }
-  require is_nesting(whole, skeleton, list)
+  require has_lists(lists, skeleton, size)
+  claim is_nesting(lists, skeleton, list)
+
+  if skeleton is :branch(mine) and lists is :branch(theirs) {
+    prove every i, child in mine.children { is_nesting(theirs.children[i], child, list) } by {
+      lists_are_a_nesting(theirs.children[i], child, list, size)
+    }
+  }
+}
+
+proof fn lists_disagree_alike<T: Owned + Copy>(
+  mismatch: Mismatch,
+  tree: Tree<T>,
+  skeleton: Tree<()>,
+  list: Tree<()>,
+  size: Size,
+) {
+  require list.node() == :list(size) and every item in list.children() { item is :leaf(_) }
+  require mismatch.is_first_against_levels(tree, skeleton, list)
   claim every lists: Tree<()> {
-    if has_lists(lists, skeleton, size) { identical(lists, whole) }
+    if has_lists(lists, skeleton, size) { mismatch.is_first_between(lists, tree, :exact) }
+  } by {
+    if has_lists(lists, skeleton, size) and mismatch.expected is :node(node) {
+      lists_are_a_nesting(lists, skeleton, list, size)
+      nesting_disagrees_alike(
+        lists, skeleton, list, tree, mismatch.path.steps, node, mismatch.found,
+      )
+    }
   }
 }
 

@@ -57,12 +57,63 @@ pub spec fn has_levels<T: Owned + Copy>(tree: Tree<T>, outer: Tree<()>, inner: T
   }
 }
 
+// Like `first_disagree_at`, where an `outer` of `inner`s is expected.
+pub spec fn levels_disagree_at<T: Owned + Copy>(
+  tree: Tree<T>,
+  outer: Tree<()>,
+  inner: Tree<()>,
+  steps: [Step],
+  expected: Node,
+  found: Node,
+) -> Bool {
+  :branch(mine) = outer else return first_disagree_at(inner, tree, :exact, steps, expected, found)
+  if steps.size == 0 {
+    return first_disagree_at(outer, tree, :exact, steps, expected, found)
+  }
+
+  tree is :branch(theirs) and mine.node == theirs.node and any at, child in mine.children {
+    steps[0] == mine.node.step(at)
+      and (every i in 0..at { has_levels(theirs.children[i], mine.children[i], inner) })
+      and levels_disagree_at(theirs.children[at], child, inner, steps[1..], expected, found)
+  }
+}
+
+pub spec fn Mismatch.is_first_against_levels<T: Owned + Copy>(
+  self,
+  tree: Tree<T>,
+  outer: Tree<()>,
+  inner: Tree<()>,
+) -> Bool {
+  @expected is :node(node) and levels_disagree_at(tree, outer, inner, @path.steps, node, @found)
+}
+
+// This doesn't put the levels together first, since that could take far more memory than the tree.
+fn check_levels<T: Owned + Copy>(tree: Tree<T>, outer: Tree<()>, inner: Shape) fails Mismatch {
+  claim succeeds == has_levels(tree, outer, inner.skeleton)
+  claim if fails mismatch {
+    mismatch.is_first_against_levels(tree, outer, inner.skeleton)
+  }
+
+  :branch(branch) = outer else return inner.check(tree)
+
+  tree.check_node(branch.node)
+  for at, child in branch.children {
+    invariant every i in 0..at {
+      has_levels(tree.children()[i], branch.children[i], inner.skeleton)
+    }
+
+    check_levels(tree.children()[at], child, inner) catch mismatch {
+      fail mismatch.under(branch.node.step(at))
+    }
+  }
+}
+
 // Turns an `outer` of `inner`s into an `inner` of `outer`s, such as a map of records into a record
 // of maps.
 pub fn Tree.transpose(self, outer: Shape, inner: Shape) -> Tree<T> fails Mismatch {
   claim succeeds == has_levels(self, outer.skeleton, inner.skeleton)
   claim if fails mismatch {
-    mismatch.is_first_between(outer.around(inner).skeleton, self, :exact)
+    mismatch.is_first_against_levels(self, outer.skeleton, inner.skeleton)
   }
 
   claim if succeeds { has_levels(result, inner.skeleton, outer.skeleton) }
@@ -70,17 +121,15 @@ pub fn Tree.transpose(self, outer: Shape, inner: Shape) -> Tree<T> fails Mismatc
     is_transposed(result.leaf_list(), @leaf_list(), outer.leaf_count, inner.leaf_count)
   }
 
-  before = outer.around(inner)
-  proof nesting_has_levels(before.skeleton, outer.skeleton, inner.skeleton, self)
-  before.check(self)
-
-  // A tree that fits has one leaf for each pair of an outer and an inner leaf.
-  proof same_shape_same_count(before.skeleton, self)
+  check_levels(self, outer.skeleton, inner)
+  proof levels_multiply_counts(self, outer.skeleton, inner.skeleton)
 
   after = inner.around(outer)
   leaves = transposed(@leaves(), outer.leaf_count, inner.leaf_count)
   var used: Size = 0
-  with_values(after.skeleton, leaves, edit used)
+  swapped = with_values(after.skeleton, leaves, edit used)
+  proof nesting_has_levels(after.skeleton, inner.skeleton, outer.skeleton, swapped)
+  swapped
 }
 
 // Whether `by_column` holds the same matrix as `by_row`.

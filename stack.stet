@@ -107,8 +107,8 @@ pub fn Shape.unstack<T: Owned + Copy>(self, stacked: Tree<T>, count: Size? = non
   size = first_list_size(@skeleton, stacked, count) else count else fail UnknownCount {}
   list = Shape.list(size)
   proof lists_are_a_level(stacked, @skeleton, list.skeleton, size)
-  proof if @around(list) returns whole {
-    only_nesting_has_lists(whole.skeleton, @skeleton, list.skeleton, size)
+  proof if stacked.transpose(self, list) fails mismatch {
+    lists_disagree_alike(mismatch, stacked, @skeleton, list.skeleton, size)
   }
 
   stacked.transpose(self, list).children()
