@@ -88,6 +88,13 @@ pub fn span_from(tree: Tree<F64>) -> Span {
   tree.to<Span>()
 }
 
+// Nor does any other tree, whatever kinds of container it's read into.
+pub fn bodies_from(tree: Tree<F64>) -> Map<Site, List<Body>> {
+  claim never panics
+
+  tree.to<Map<Site, List<Body>>>()
+}
+
 pub type Layers = Map<Text, Map<(Int, Int), Int>>
 
 // `==` ignores the order of a map's entries, at both levels.

@@ -17,4 +17,12 @@ END
   fi
 }
 
+expect_refused '[F64; 0]'
+expect_refused '[Int; 0]'
+expect_refused '[[F64; 0]; 2]'
+expect_refused '[[F64; 2]; 0]'
 expect_refused 'Body'
+expect_refused 'List<Body>'
+expect_refused 'Map<Int, Body>'
+expect_refused '(F64, Body?)'
+expect_refused 'Box<Body>'

@@ -167,6 +167,12 @@ test "a value's empty containers come back" {
   expect shape.rebuild(numbers).to<Hollow>() == hollow
 }
 
+test "an array of size 0 is taken apart and rebuilt as an empty list" {
+  nothing: [F64; 0] = []
+  (numbers, shape) = Tree<F64>.of((nothing, 1.0)).flatten()
+  expect shape.rebuild(numbers).to<(List<F64>, F64)>() == (List<F64>(), 1.0)
+}
+
 type Meters = distinct Int
 type Rope { length: Meters, knots: Frozen<List<Int>> }
 Rope is Nested<Int> { may read, build }
