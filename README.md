@@ -125,6 +125,7 @@ These are checked at run time:
 
 - A tree so deep that it overflows the stack panics. Natively, 100,000 levels worked and a million
   didn't. So does a shape with more than 2^56 leaves.
-- `to` panics for an array type of size 0, such as `[F64; 0]`. Empty Lists are fine.
+- `to` doesn't compile for a type that holds an array of size 0, such as `[F64; 0]`. `Tree.of` takes
+  one, and `to` can read it back as a List.
 - `Tree.of` doesn't compile for other types of std, such as i128, Set and Duration, unless you wrap
   them in a type that has a line for `Nested`.

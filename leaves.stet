@@ -6,4 +6,4 @@ pub module
 part keys, tree, shape, paths, mismatch, stretch, levels, stack, nested, laws
 
 import json
-import type_parts { Array, Nothing, Unmet }
+import type_parts { Array, Nothing, Refused, Unmet }

@@ -65,16 +65,24 @@ pub List<V: Nested<T>> is Nested {
   }
 }
 
+// Generic code can only make an array by repeating an item, and an empty one has none. A constant
+// that fails stops the build, at the call that chose the type. This one takes V so that it's worked
+// out only for a program's real arrays, and not when the package is checked at sample sizes.
+const size_to_build<V, n>: Size = at_least_one(n)
+
+fn at_least_one(size: Size) -> Size fails Refused {
+  if size == 0 {
+    fail Refused { message: "`to` can't make an array type of size 0, so use a List." }
+  }
+
+  size
+}
+
 pub Array<V: Nested<T> + Copy, n> is Nested {
   fn to_tree(self) -> Tree<T> { Tree.list(@map(item => item.to_tree())) }
 
   fn from_tree(tree: Tree<T>) -> Self {
-    // Generic code can only make an array by repeating an item, and an empty one has none.
-    if n == 0 {
-      panic("an array type of size 0 can't be rebuilt, so use a List")
-    }
-
-    tree.check_node(:list(n))
+    tree.check_node(:list(size_to_build<V, n>))
     var items = [child_to<T, V>(tree, 0); n]
     for at in 1..n { items[at] = child_to<T, V>(tree, at) }
     items
