@@ -51,6 +51,32 @@ pub proof fn rebuilding_undoes_flattening(tree: Tree<F64>) {
   }
 }
 
+// The place that a refusal names is one that really doesn't fit, so nobody is sent to mend a
+// setting that's right.
+pub proof fn a_disagreement_does_not_fit(
+  a: Tree<()>,
+  b: Tree<F64>,
+  fit: Fit,
+  steps: [Step],
+  expected: Node,
+  found: Node,
+) {
+  require first_disagree_at(a, b, fit, steps, expected, found)
+  claim not fits(a, b, fit)
+
+  if steps.size > 0 and a is :branch(mine) and b is :branch(theirs) {
+    prove every i, child in mine.children {
+      if first_disagree_at(child, theirs.children[i], fit, steps[1..], expected, found) {
+        not fits(child, theirs.children[i], fit)
+      }
+    } by {
+      if first_disagree_at(child, theirs.children[i], fit, steps[1..], expected, found) {
+        a_disagreement_does_not_fit(child, theirs.children[i], fit, steps[1..], expected, found)
+      }
+    }
+  }
+}
+
 // Swapping two levels and swapping them back gives the very same tree.
 pub proof fn transposing_twice_changes_nothing(tree: Tree<F64>, outer: Shape, inner: Shape) {
   claim if tree.transpose(outer, inner) returns swapped {

@@ -7,8 +7,8 @@ pub data Mismatch { path: TreePath, expected: Expected, found: Node }
 // Where more than one node would have done, they're described in words, such as "a list".
 pub type Expected = node(Node) | described(Text)
 
-// Whether following `steps` through both trees leads to these two different nodes, and the trees
-// agree everywhere before that.
+// Whether following `steps` through both trees leads to these two nodes, which don't fit, and the
+// trees agree everywhere before that.
 pub spec fn first_disagree_at<A: Owned + Copy, B: Owned + Copy>(
   a: Tree<A>,
   b: Tree<B>,
@@ -18,7 +18,8 @@ pub spec fn first_disagree_at<A: Owned + Copy, B: Owned + Copy>(
   found: Node,
 ) -> Bool {
   if steps.size == 0 {
-    return expected == a.node() and found == b.node() and a.node() != b.node()
+    is_stretched = fit is :prefix and b is :leaf(_)
+    return expected == a.node() and found == b.node() and expected != found and not is_stretched
   }
 
   a is :branch(mine)
