@@ -127,5 +127,5 @@ These are checked at run time:
   didn't. So does a shape with more than 2^56 leaves.
 - `to` doesn't compile for a type that holds an array of size 0, such as `[F64; 0]`. `Tree.of` takes
   one, and `to` can read it back as a List.
-- `Tree.of` doesn't compile for other types of std, such as i128, Set and Duration, unless you wrap
+- `Tree.of` doesn't compile for other types of std, such as Char, Set and Duration, unless you wrap
   them in a type that has a line for `Nested`.

@@ -73,6 +73,11 @@ pub i32 is Discrete {
   fn from_scalar(scalar: Scalar) -> i32? { i32.of(try scalar.as_integer()) }
 }
 
+pub i128 is Discrete {
+  fn to_scalar(self) -> Scalar { Scalar.of_integer(self) }
+  fn from_scalar(scalar: Scalar) -> i128? { scalar.as_integer() }
+}
+
 pub u8 is Discrete {
   fn to_scalar(self) -> Scalar { Scalar.of_integer(self) }
   fn from_scalar(scalar: Scalar) -> u8? { u8.of(try scalar.as_integer()) }

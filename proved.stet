@@ -22,6 +22,7 @@ pub proof fn every_int_is_kept(a: Int, b: Int) { claim is_kept<Int>(a, b) }
 pub proof fn every_i8_is_kept(a: i8, b: i8) { claim is_kept<i8>(a, b) }
 pub proof fn every_i16_is_kept(a: i16, b: i16) { claim is_kept<i16>(a, b) }
 pub proof fn every_i32_is_kept(a: i32, b: i32) { claim is_kept<i32>(a, b) }
+pub proof fn every_i128_is_kept(a: i128, b: i128) { claim is_kept<i128>(a, b) }
 pub proof fn every_u8_is_kept(a: u8, b: u8) { claim is_kept<u8>(a, b) }
 pub proof fn every_u16_is_kept(a: u16, b: u16) { claim is_kept<u16>(a, b) }
 pub proof fn every_u32_is_kept(a: u32, b: u32) { claim is_kept<u32>(a, b) }

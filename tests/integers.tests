@@ -21,11 +21,13 @@ test "a signed integer is kept as a leaf, a fixed value and a key" (
   small: List<i16>,
   medium: List<i32>,
   large: List<Int>,
+  huge: List<i128>,
 ) {
   expect_kept<i8>(tiny + [i8.max_value(), -1, i8.min_value()])
   expect_kept<i16>(small + [i16.max_value(), -1, i16.min_value()])
   expect_kept<i32>(medium + [i32.max_value(), -1, i32.min_value()])
   expect_kept<Int>(large + [Int.max_value(), -1, Int.min_value()])
+  expect_kept<i128>(huge + [i128.max_value(), -1, i128.min_value()])
 }
 
 test "an unsigned integer is kept as a leaf, a fixed value and a key" (
