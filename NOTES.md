@@ -6,6 +6,10 @@
 - When two containers differ in length or keys, is the first path where they disagree the
   container's, or the missing child's? For now it's the container's, since both trees have that
   path, and the message names the key.
+- Should the names inside a map's key, or of a case's values, be part of the shape? For now only
+  their positions are. So a map keyed by `{ row, col }` fits one keyed by `{ col, row }`, and `to`
+  swaps the two numbers without a word, as it does for `spring(k, rest)` and `spring(rest, k)`.
+  Keeping the names would refuse those, but then a tuple key would no longer fit a record key.
 
 ## Rules that must always hold
 1. Taking a tree apart and rebuilding it gives an equal tree, empty containers included.
@@ -23,6 +27,8 @@
 - A list, a record and a map never fit each other, even when they're empty. Arrays and tuples are
   lists.
 - A record is known by its fields' names and not by its type's, and can't have a field twice.
+- `to` accepts a key or a fixed value only in the spelling that its type writes, even if the type's
+  `from_scalar` reads others.
 - Integer keys are ordered by value, texts by their bytes, plain cases by their names, and tuples and
   records part by part.
 - Only a leaf stretches: a list of one doesn't fit a list of three. A setting over a branch that has

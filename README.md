@@ -67,7 +67,7 @@ cases, or tuples and records of those. `to` checks your types' `where` rules.
 - A float is never kept in the shape, so `Tree<Int>.of` a value that holds one doesn't compile.
 - For a record with private fields, write `pub Body is Nested<F64> { may read, build }`.
 - To make a type of your own the leaf, give it lines for `Leaf` and `Nested`, as `Complex` has in
-  tests/nested.tests.
+  tests/nested.tests. With only the first, `Tree.of` goes through it and finds no leaves.
 
 ## What's proved
 
@@ -88,6 +88,7 @@ For every tree and shape:
   Transposing back gives the tree that you started with.
 - `unstack` returns the trees that were stacked. It asks for their count only if the shape has no
   leaves.
+- A map that `to` returns has as many entries as its tree, whatever the type of its keys.
 
 The conversions are put together anew for each type, so these are proved for every value of the
 sample types in proved.stet, and not for your own types:
@@ -98,12 +99,12 @@ sample types in proved.stet, and not for your own types:
 - `to` undoes `Tree.of` for an F32, a List, an array and a Map, and for a record that holds a text, an
   array, a refined type, a record with a `where`, an optional and a variant.
 - For one record with a `where`, `to` never panics, and accepts exactly the trees that have its
-  fields and keep its rule.
+  fields and keep its rule. For one map of lists of records, it never panics either.
 - The order of insertion is ignored at both levels of a map of maps.
 
 Where the proofs stop:
 
-- Apart from that one record's `to`, they cover the calls that return or fail, and don't rule out a
+- Apart from those two uses of `to`, they cover the calls that return or fail, and don't rule out a
   panic or running out of memory.
 - Generic code is mostly checked for leaves of F64, and for Int in `Tree.record` and `list_of_leaves`.
 
@@ -113,18 +114,24 @@ These are only tested, mostly on generated values or against the plain model in 
   ignoring the order of insertion where maps are inside lists.
 - Which trees `to` refuses for other types, and the paths in all of its refusals.
 - `paths`, `at`, printing, and the order of keys that are plain cases.
-- That `unstack` refuses a wrong count without first taking memory for it.
+- That a small tree is refused without first taking memory for a huge shape or count.
 
 These are checked at run time:
 
 - `to` tests your types' `where` rules on every call.
+- `to` writes each key and fixed value again, and refuses one that comes out differently. That
+  keeps two spellings of a key, such as "7" and "007", from becoming one entry.
 - `Tree.map` and `Tree.of` panic if two of a map's keys are written alike, as they can be if your own
-  line for `Discrete` or `AsKey` loses something.
+  line for `Discrete` or `AsKey` loses something. `Tree.of` also panics if a `Discrete` leaf
+  doesn't read back from its Scalar.
 
 ## Limits
 
 - A tree so deep that it overflows the stack panics. Natively, 100,000 levels worked and a million
-  didn't. So does a shape with more than 2^56 leaves.
+  didn't. `around` panics if its shape would have more than 2^56 leaves.
+- Printing a tree, and building a refusal's path, take time that grows with the square of the depth.
+  That's up to 0.2 s at 25,000 levels, and 5 s at 100,000.
+- `at` goes through a record's fields one by one, so keep thousands of names in a map.
 - `to` doesn't compile for a type that holds an array of size 0, such as `[F64; 0]`. `Tree.of` takes
   one, and `to` can read it back as a List.
 - `Tree.of` doesn't compile for other types of std, such as Char, Set and Duration, unless you wrap

@@ -37,7 +37,7 @@ Scalar is Shown {
 }
 
 // A type whose values are Scalars. Different values must give different Scalars, and `from_scalar`
-// must undo `to_scalar`.
+// must undo `to_scalar`. If it reads other Scalars too, `to` still refuses those.
 pub trait Discrete: Owned + Copy {
   to_scalar(self) -> Scalar uses nothing
   from_scalar(scalar: Scalar) -> Self? uses nothing
