@@ -1,11 +1,6 @@
 # Notes
 
 ## Open questions
-- Should two records with the same fields in another order fit each other? For now they don't: a
-  record's leaves come in the order of its fields, so that order is part of its shape.
-- When two containers differ in length or keys, is the first path where they disagree the
-  container's, or the missing child's? For now it's the container's, since both trees have that
-  path, and the message names the key.
 - Should the names inside a map's key, or of a case's values, be part of the shape? For now only
   their positions are. So a map keyed by `{ row, col }` fits one keyed by `{ col, row }`, and `to`
   swaps the two numbers without a word, as it does for `spring(k, rest)` and `spring(rest, k)`.
@@ -22,6 +17,9 @@
    and back is the list that I started with.
 
 ## Other rules
+- The order of a record's fields is part of its shape, since its leaves come in that order.
+- Containers that differ in length or keys are reported at the container's path, and the message
+  names a key that differs.
 - A container that disagrees comes before anything inside it, and a deep disagreement comes before a
   shallow one that's later in leaf order.
 - A list, a record and a map never fit each other, even when they're empty. Arrays and tuples are
