@@ -67,6 +67,19 @@ pub proof fn a_list_comes_back(items: List<F64>) {
 
 pub proof fn a_record_comes_back(body: Body) { claim identical(there_and_back(body), body) }
 
+pub type Link = rod | spring(k: F64, rest: F64)
+pub type Coil = spring(k: F64, rest: F64) | slack
+pub type BackwardLink = rod | spring(rest: F64, k: F64)
+pub type UnnamedLink = rod | spring(F64, F64)
+
+// A spring's k is never read as its rest, or as a value with no name.
+pub proof fn a_case_keeps_its_names(k: F64, rest: F64) {
+  claim identical(Tree<F64>.of(Link.spring(k, rest)).to<Coil>(), Coil.spring(k, rest))
+  claim Tree<F64>.of(Link.spring(k, rest)).to<BackwardLink>() fails _
+  claim Tree<F64>.of(Link.spring(k, rest)).to<UnnamedLink>() fails _
+  claim Tree<F64>.of(UnnamedLink.spring(k, rest)).to<Link>() fails _
+}
+
 // A map comes back with the same entries, though now in the order of their keys.
 pub fn map_there_and_back(entries: Map<Int, Int>) -> Map<Int, Int> {
   claim succeeds and every key: Int { result.get(key) == entries.get(key) }

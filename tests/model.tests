@@ -1,5 +1,5 @@
 // A slow, plain version of a tree, which tests can generate and check the package against.
-import leaves { Mismatch, Node, Tree }
+import leaves { Mismatch, Nested, Node, Tree }
 
 // There are few keys, so that two generated trees often have the same ones.
 pub type Name = u8 where it <= 3
@@ -9,13 +9,28 @@ pub type Model =
   | list(List<Model>)
   | record(Map<Name, Model>)
   | map(Map<Name, Model>)
-  | case(Switch, CaseValues)
+  | case(Switch, Naming, CaseValues)
   | fixed(Name)
 
-// Only `Tree.of` can make a case, so there's a variant for each number of values.
+// What a case calls its first and second values, if it has them.
+pub table Naming | first: Str? | second: Str? {
+  unnamed        | none        | none
+  forward        | "a"         | "b"
+  backward       | "b"         | "a"
+  partly         | none        | "b"
+}
+
+fn Naming.names(self, size: Size) -> List<Str?> { copy [@first, @second][..size] }
+
+// Only `Tree.of` can make a case, so there's a variant for each number and naming of values.
 pub type Switch = on | off
 type SwitchOfOne = on(Tree<Int>) | off(Tree<Int>)
 type SwitchOfTwo = on(Tree<Int>, Tree<Int>) | off(Tree<Int>, Tree<Int>)
+type SwitchOfA = on(a: Tree<Int>) | off(a: Tree<Int>)
+type SwitchOfB = on(b: Tree<Int>) | off(b: Tree<Int>)
+type ForwardSwitch = on(a: Tree<Int>, b: Tree<Int>) | off(a: Tree<Int>, b: Tree<Int>)
+type BackwardSwitch = on(b: Tree<Int>, a: Tree<Int>) | off(b: Tree<Int>, a: Tree<Int>)
+type PartlySwitch = on(Tree<Int>, b: Tree<Int>) | off(Tree<Int>, b: Tree<Int>)
 pub type CaseValues = List<Model> where it.size <= 2
 
 pub fn Model.tree(self) -> Tree<Int> {
@@ -24,17 +39,30 @@ pub fn Model.tree(self) -> Tree<Int> {
     :list(items) => Tree.list(items.map(item => item.tree()))
     :record(fields) => record(fields.map((name, field) => (field_names[name], field.tree())))
     :map(entries) => Tree.map(Map.of_pairs(entries.map((key, value) => (key, value.tree()))))
-    :case(name, values) => case_tree(name, values.map(value => value.tree()))
+    :case(name, naming, values) => case_tree(name, naming, values.map(value => value.tree()))
     :fixed(value) => Tree<Int>.of(value)
   }
 }
 
-fn case_tree(name: Switch, values: [Tree<Int>]) -> Tree<Int> {
+fn case_tree(name: Switch, naming: Naming, values: [Tree<Int>]) -> Tree<Int> {
   match values {
-    [a] => Tree<Int>.of(if name is :on { SwitchOfOne.on(a) } else { SwitchOfOne.off(a) })
-    [a, b] => Tree<Int>.of(if name is :on { SwitchOfTwo.on(a, b) } else { SwitchOfTwo.off(a, b) })
+    [x] => match naming {
+      :unnamed | :partly => name.pick<SwitchOfOne>(:on(x), :off(x))
+      :forward => name.pick<SwitchOfA>(:on(x), :off(x))
+      :backward => name.pick<SwitchOfB>(:on(x), :off(x))
+    }
+    [x, y] => match naming {
+      :unnamed => name.pick<SwitchOfTwo>(:on(x, y), :off(x, y))
+      :forward => name.pick<ForwardSwitch>(:on(x, y), :off(x, y))
+      :backward => name.pick<BackwardSwitch>(:on(x, y), :off(x, y))
+      :partly => name.pick<PartlySwitch>(:on(x, y), :off(x, y))
+    }
     else => Tree<Int>.of(name)
   }
+}
+
+fn Switch.pick<V: Nested<Int>>(self, on: V, off: V) -> Tree<Int> {
+  Tree<Int>.of(if self is :on { on } else { off })
 }
 
 const field_names: [Str; 4] = ["a", "b", "c", "d"]
@@ -48,7 +76,10 @@ pub fn Model.children(self) -> List<(Text, Model)> {
   match self {
     :leaf(_) | :fixed(_) => []
     :list(items) => List.filled_by(items.size, i => ("[{i}]", items[i]))
-    :case(_, values) => Model.list(values).children()
+    :case(_, naming, values) => {
+      names = naming.names(values.size)
+      List.filled_by(values.size, i => (names[i].map(name => ".{name}") else "[{i}]", values[i]))
+    }
     :record(fields) => fields.map((name, field) => (".{field_names[name]}", field))
     :map(entries) => entries.keys().sorted().map(key => ("[{key}]", entries[key]))
   }
@@ -67,7 +98,7 @@ pub fn Model.graft(self, grow: fn(Int) -> Model) -> Model {
     :list(items) => :list(items.map(item => item.graft(grow)))
     :record(fields) => :record(Map.of_pairs(fields.map((name, field) => (name, field.graft(grow)))))
     :map(entries) => :map(Map.of_pairs(entries.map((key, value) => (key, value.graft(grow)))))
-    :case(name, values) => :case(name, values.map(value => value.graft(grow)))
+    :case(name, naming, values) => :case(name, naming, values.map(value => value.graft(grow)))
     :fixed(_) => self
   }
 }
@@ -81,7 +112,7 @@ pub fn Model.with_part(self, route: [u8], other: Model) -> Model {
   match edit changed {
     :leaf(_) | :fixed(_) => {}
     :list(items) => items[at] = items[at].with_part(route[1..], other)
-    :case(_, values) => values[at] = values[at].with_part(route[1..], other)
+    :case(_, _, values) => values[at] = values[at].with_part(route[1..], other)
     :record(entries) | :map(entries) =>
       entries.value_at(at) = entries.value_at(at).with_part(route[1..], other)
   }
@@ -105,10 +136,14 @@ pub fn near_misses() -> List<Model> {
     :map(Map.of_pairs([(0, leaf), (1, leaf)])),
     :map(Map.of_pairs([(1, leaf), (0, leaf)])),
     :map(Map.of_pairs([(0, leaf), (2, leaf)])),
-    :case(:on, []),
-    :case(:off, []),
-    :case(:on, [leaf]),
-    :case(:on, [leaf, leaf]),
+    :case(:on, :unnamed, []),
+    :case(:off, :unnamed, []),
+    :case(:on, :unnamed, [leaf]),
+    :case(:on, :unnamed, [leaf, leaf]),
+    :case(:on, :forward, [leaf]),
+    :case(:on, :forward, [leaf, leaf]),
+    :case(:on, :backward, [leaf, leaf]),
+    :case(:on, :partly, [leaf, leaf]),
     :fixed(0),
     :fixed(1),
   ]
@@ -136,9 +171,18 @@ fn Model.label(self) -> Text {
     :list(items) => "list {items.size}"
     :record(fields) => "record {fields.keys().map(name => field_names[name])}"
     :map(entries) => "map {entries.keys().sorted().map(key => Int(key))}"
-    :case(name, values) => "case {name} {values.size}"
+    :case(name, naming, values) => case_label(name, naming.names(values.size))
     :fixed(value) => "fixed {value}"
   }
+}
+
+fn case_label(name: Switch, names: [Str?]) -> Text {
+  if names.is_empty() { return "the case {name}" }
+  if names.all(each => each is none) {
+    return "the case {name} with {names.size.with_noun("value", "values")}"
+  }
+
+  "the case {name} ({names.map(each => each else "_").join(", ")})"
 }
 
 fn label_of(node: Node) -> Text {
@@ -147,7 +191,7 @@ fn label_of(node: Node) -> Text {
     :list(size) => "list {size}"
     :record(names) => "record {names.value}"
     :map(keys) => "map {keys.value}"
-    :case(name, size) => "case {name.value} {size}"
+    :case(_, _) => "{node}"
     :fixed(value) => "fixed {value.value}"
   }
 }

@@ -131,6 +131,8 @@ fn expect_only_own_trees<V: Nested<Int>>() {
 
 data Pair { a: Int, b: Int }
 type Dial = on(Int) | off
+type Dials = on(a: Int, b: Int) | off
+type PartlyNamedDials = on(Int, b: Int) | off
 
 test "a type accepts only the trees of its own values" {
   expect_only_own_trees<Int>()
@@ -144,6 +146,8 @@ test "a type accepts only the trees of its own values" {
   expect_only_own_trees<Map<u8, Int>>()
   expect_only_own_trees<Switch>()
   expect_only_own_trees<Dial>()
+  expect_only_own_trees<Dials>()
+  expect_only_own_trees<PartlyNamedDials>()
   expect_only_own_trees<Meters>()
 }
 

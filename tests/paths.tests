@@ -1,5 +1,5 @@
-import leaves { MapKey, Tree, TreePath }
-import ./model { Edits, Model, record }
+import leaves { MapKey, Step, Tree, TreePath }
+import ./model { Edits, Model, near_misses, record }
 
 test "each leaf has a path that leads to it" (sample: Model) {
   tree = sample.tree()
@@ -26,6 +26,16 @@ test "a path that isn't in the tree leads nowhere" {
   expect tree.at(TreePath { steps: [:field("x")] }) is none
   expect tree.at(TreePath { steps: [:index(0), :index(1)] }) is none
   expect tree.at(TreePath { steps: [:index(0), :key(MapKey.of(each(0, 2, 4)))] }) is none
+}
+
+test "a child is reached by its own step, and by no other" {
+  steps: List<Step> = [:index(0), :index(1), :index(2), :field("a"), :field("b"), :field("")]
+  for sample in near_misses().filter(each => each is not :map(_)) {
+    for step in steps {
+      is_own = sample.children().any(child => child.0 == "{step}")
+      expect (sample.tree().at(TreePath { steps: [step] }) is not none) == is_own
+    }
+  }
 }
 
 test "a field whose name could be misread is quoted" {
