@@ -1,9 +1,9 @@
 # Notes
 
 ## Open questions
-- Should the names inside a map's key, or of a case's values, be part of the shape? For now only
+- Should the names inside a map's key be part of the shape? For now only
   their positions are. So a map keyed by `{ row, col }` fits one keyed by `{ col, row }`, and `to`
-  swaps the two numbers without a word, as it does for `spring(k, rest)` and `spring(rest, k)`.
+  swaps the two numbers without a word.
   Keeping the names would refuse those, but then a tuple key would no longer fit a record key.
 
 ## Rules that must always hold
@@ -24,6 +24,10 @@
   shallow one that's later in leaf order.
 - A list, a record and a map never fit each other, even when they're empty. Arrays and tuples are
   lists.
+- The names of a case's values, in order, are part of its shape, and a value with no name fits only
+  a value with no name. A disagreement is reported at the case's own path, with both sides' names.
+  Where only some values have names, the others are shown there as `_`.
+- A case's named value prints with its name, and its path has that name in place of its position.
 - A record is known by its fields' names and not by its type's, and can't have a field twice.
 - `to` accepts a key or a fixed value only in the spelling that its type writes, even if the type's
   `from_scalar` reads others.

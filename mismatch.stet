@@ -130,9 +130,14 @@ Node is Shown {
       :list(size) => "a list of {size}"
       :record(names) => "a record ({names.map(name => field_text(name)).join(", ")})"
       :map(keys) => "a map with {keys.size.with_noun("key", "keys")}"
-      :case(name, 0) => "the case {name}"
-      :case(name, size) => "the case {name} with {size.with_noun("value", "values")}"
+      :case(case, 0) => "the case {case.name}"
+      :case(case, size) => "the case {case.name} {case.values_text(size)}"
       :fixed(scalar) => "the fixed value {scalar}"
     }
   }
+}
+
+fn Case.values_text(self, size: Size) -> Text {
+  if @named_values.is_empty() { return "with {size.with_noun("value", "values")}" }
+  "({List.filled_by(size, position => @value_name(position) else "_").join(", ")})"
 }

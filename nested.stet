@@ -166,20 +166,35 @@ every Discrete is Nested {
 }
 
 every variant of Nested<T> is Nested {
+  fn case_node(index: Size) -> Node {
+    for case in Self {
+      if case.index == index {
+        var named_values = List<(Size, Text)>()
+        for value in case {
+          if not value.name.is_empty() { named_values.push((value.index, value.name)) }
+        }
+
+        return :case(Frozen.of(Case { name: case.name, named_values }), case.size)
+      }
+    }
+
+    never
+  }
+
   fn to_tree(self) -> Tree<T> {
     match self {
       for case(values) => {
         var children = List<Tree<T>>()
         for value in case { children.push(values[value].to_tree()) }
-        branch_of(case_node(case.name, case.size), children)
+        branch_of(case_node(case.index), children)
       }
     }
   }
 
   fn from_tree(tree: Tree<T>) -> Self {
     for case in Self {
-      if tree.node() is :case(name, _) and name.value == case.name {
-        tree.check_node(case_node(case.name, case.size))
+      if tree.node() is :case(found, _) and found.name == case.name {
+        tree.check_node(case_node(case.index))
         return case { for value<F> => child_to<T, F>(tree, value.index) }
       }
     }
@@ -189,8 +204,6 @@ every variant of Nested<T> is Nested {
     fail tree.mismatch(:described("the case {names.join(" or ")}"))
   }
 }
-
-fn case_node(name: Str, size: Size) -> Node { :case(Frozen.of(copy name), size) }
 
 // A tuple is a list.
 every record of Nested<T> is Nested {

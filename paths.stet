@@ -30,27 +30,38 @@ fn field_text(name: Str) -> Text {
 pub fn Node.step(self, position: Size) -> Step {
   require position < @child_count()
   claim match result {
-    :index(index) => self is :list(_) | :case(_, _) and index == position
-    :field(name) => self is :record(names) and name == names[position]
+    :index(index) => index == position
+      and (self is :list(_) or (self is :case(case, _) and case.value_name(position) is none))
+    :field(name) => (self is :record(names) and name == names[position])
+      or (self is :case(case, _) and case.value_name(position) == name)
     :key(key) => self is :map(keys) and key == keys[position]
   }
 
   match self {
     :leaf | :fixed(_) => never
-    :list(_) | :case(_, _) => :index(position)
+    :list(_) => :index(position)
     :record(names) => :field(names[position])
     :map(keys) => :key(keys[position])
+    :case(case, _) => if case.value_name(position) is some(name) {
+      :field(name)
+    } else {
+      :index(position)
+    }
   }
 }
 
 fn Node.position(self, step: Step) -> Int? {
   match step {
-    :index(index) => if self is :list(size) | :case(_, size) and index < size {
-      index
-    } else {
-      none
+    :index(index) => match self {
+      :list(size) if index < size => index
+      :case(case, size) if index < size and case.value_name(index) is none => index
+      else => none
     }
-    :field(name) => if self is :record(names) { names.find(name) } else { none }
+    :field(name) => match self {
+      :record(names) => names.find(name)
+      :case(case, _) => case.named_values.first_where(value => value.1 == name)?.0
+      else => none
+    }
     :key(key) => {
       :map(keys) = self else return none
       position = keys.partition_point(each => each < key)

@@ -16,8 +16,16 @@ pub type Node =
   | list(Size)
   | record(Frozen<List<Text>>)  // The names of its fields, in the order that they were given.
   | map(Frozen<List<MapKey>>)   // Its keys, in ascending order.
-  | case(Frozen<Text>, Size)    // A variant's or an optional's case, and how many values it holds.
+  | case(Frozen<Case>, Size)    // A variant's or an optional's case, and how many values it holds.
   | fixed(Frozen<Scalar>)       // A value that isn't a leaf, such as a name among numbers.
+
+// A case's name, with the position and the name of each of its values that has one.
+pub type Case { pub readonly name: Text, named_values: List<(Size, Text)> }
+Case is Equal
+
+pub fn Case.value_name(self, position: Int) -> Str? {
+  (try @named_values.first_where(value => value.0 == position)).1
+}
 
 pub fn Node.child_count(self) -> Size {
   match self {
@@ -185,12 +193,22 @@ fn Tree.written(self, write_leaf: fn(T) -> Text) -> Text {
     :list(_) => "[{items.join(", ")}]"
     :record(names) => "({labeled(names.map(name => field_text(name)), items)})"
     :map(keys) => "\{{labeled(keys, items)}}"
-    :case(name, 0) => ":{name}"
-    :case(name, _) => ":{name}({items.join(", ")})"
+    :case(case, 0) => ":{case.name}"
+    :case(case, _) => ":{case.name}({case.labeled(items)})"
     :fixed(scalar) => "fixed {scalar}"
   }
 }
 
 fn labeled<L: Shown>(labels: [L], items: [Text]) -> Text {
   List.filled_by(items.size, i => "{labels[i]}: {items[i]}").join(", ")
+}
+
+fn Case.labeled(self, items: [Text]) -> Text {
+  values = List.filled_by(items.size, i => if @value_name(i) is some(name) {
+    "{name}: {items[i]}"
+  } else {
+    items[i]
+  })
+
+  values.join(", ")
 }

@@ -38,3 +38,13 @@ test "one spring's k isn't stacked with another's rest" {
   expect refusal(() => { _ = spring().shape().stack([spring(), backward]) })
     == "at $[1]: expected the case spring (k, rest), but found the case spring (rest, k)"
 }
+
+type Partly = spring(F64, rest: F64) | rod
+
+test "a value with no name keeps its position, beside one that has a name" {
+  partly = Tree<F64>.of(Partly.spring(100.0, rest: 0.5))
+  expect "{partly}" == ":spring(100, rest: 0.5)"
+  expect partly.shape().paths().map(path => "{path}") == ["$[0]", "$.rest"]
+  expect complaint<Force>(partly)
+    == "at $: expected the case spring (k, rest), but found the case spring (_, rest)"
+}
