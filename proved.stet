@@ -39,6 +39,21 @@ pub proof fn keys_are_ordered_part_by_part(a: (Bool, Int, Text), b: (Bool, Int, 
   claim (MapKey.of(a) < MapKey.of(b)) == (a < b)
 }
 
+pub data Cell { row: Int, col: Int }
+pub data Square { row: Int, col: Int }
+pub data BackwardCell { col: Int, row: Int }
+
+// A row is never taken for a column, or for a number with no name.
+pub proof fn a_key_keeps_its_names(cell: Cell, backward: BackwardCell, pair: (Int, Int)) {
+  claim MapKey.of(cell).to<Square>() == Square { row: cell.row, col: cell.col }
+  claim MapKey.of(cell) != MapKey.of(backward) and MapKey.of(cell).to<BackwardCell>() is none
+  claim MapKey.of(cell) != MapKey.of(pair) and MapKey.of(cell).to<(Int, Int)>() is none
+}
+
+pub proof fn record_keys_are_ordered_part_by_part(a: Cell, b: Cell) {
+  claim (MapKey.of(a) < MapKey.of(b)) == ((a.row, a.col) < (b.row, b.col))
+}
+
 fn there_and_back<V: Nested<F64>>(value: V) -> V { Tree<F64>.of(value).to<V>() }
 
 pub type Mass = F64 where it > 0.0
