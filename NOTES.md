@@ -1,11 +1,5 @@
 # Notes
 
-## Open questions
-- Should the names inside a map's key be part of the shape? For now only
-  their positions are. So a map keyed by `{ row, col }` fits one keyed by `{ col, row }`, and `to`
-  swaps the two numbers without a word.
-  Keeping the names would refuse those, but then a tuple key would no longer fit a record key.
-
 ## Rules that must always hold
 1. Taking a tree apart and rebuilding it gives an equal tree, empty containers included.
 2. Rebuilding uses every leaf that I give it, once and in order. Too few or too many are refused.
@@ -15,6 +9,8 @@
 5. A stretched setting reaches every leaf of its own branch, and no leaf of another.
 6. Swapping levels loses and mixes up nothing: a list of trees that's turned into a tree of lists
    and back is the list that I started with.
+7. Converting or combining trees never puts a value, or a part of a key, under a name other than the
+   one I gave it. Trees that differ in such names are refused at the first path where they disagree.
 
 ## Other rules
 - The order of a record's fields is part of its shape, since its leaves come in that order.
@@ -29,10 +25,18 @@
   Where only some values have names, the others are shown there as `_`.
 - A case's named value prints with its name, and its path has that name in place of its position.
 - A record is known by its fields' names and not by its type's, and can't have a field twice.
+- Two keys are the same only if they have the same parts, in the same order, each under the same
+  field names at every depth. A type's own name doesn't count, and nor does the nesting of tuples.
+  A record key doesn't fit a tuple key or a bare value, even a tuple of records that has the same
+  names. What has no parts, such as a field of `()`, adds nothing to a key.
+- An empty map fits any empty map, whatever its keys would be.
+- A record key prints with its names, as `(row: 1, col: 2)`, in trees, paths and refusals.
+- The Scalars that a program's own line for `AsKey` writes have no names of their own. If it hands a
+  record to that record's `write_key`, the record's names count.
 - `to` accepts a key or a fixed value only in the spelling that its type writes, even if the type's
   `from_scalar` reads others.
 - Integer keys are ordered by value, texts by their bytes, plain cases by their names, and tuples and
-  records part by part.
+  records part by part. Field names don't change the order.
 - Only a leaf stretches: a list of one doesn't fit a list of three. A setting over a branch that has
   no leaves is accepted, and appears nowhere in the result.
 - A path in `stack`'s refusal begins with the index of the tree that doesn't fit.

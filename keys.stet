@@ -2,7 +2,15 @@
 part of leaves
 
 // A Bool, an integer or a text. It's a record because a variant can't be Ordered.
-pub type Scalar { kind: u8, number: i128 = 0, words: Text = "" }
+pub type Scalar {
+  kind: u8,
+  number: i128 = 0,
+  words: Text = "",
+  // While a key is being written, each part carries its fields' names. That gets them through a
+  // program's own `write_key`, which only passes on Scalars. `MapKey.of` takes them off again.
+  fields: List<KeyField> = [],
+}
+
 Scalar is Ordered
 
 const bool_kind: u8 = 0
@@ -98,20 +106,69 @@ pub u64 is Discrete {
   fn from_scalar(scalar: Scalar) -> u64? { u64.of(try scalar.as_integer()) }
 }
 
+// A record's field that a part of a key is in. The record's first part is marked, which tells one
+// record from two that are side by side.
+pub type KeyField { name: Text, starts_record: Bool }
+KeyField is Ordered
+
 // A map's key, whatever its type was. A tuple or a record has a part for each of its fields.
-pub data MapKey { parts: List<Scalar> }
+pub data MapKey {
+  parts: List<Scalar>,  // These come first, so that names don't change the order of keys.
+  // The fields that each part is in, from the outermost. It's empty if the key holds no record.
+  fields: List<List<KeyField>> = [],
+}
+
 MapKey is Ordered
 
 MapKey is Shown {
-  fn text(self) -> Text {
-    if @parts is [only] { "{only}" } else { "({@parts.map(each => "{each}").join(", ")})" }
+  fn text(self) -> Text { @value_text(0, @parts.size, 0) }
+}
+
+fn MapKey.field(self, position: Size, depth: Size) -> read KeyField? {
+  (try @fields.get(position)).get(depth)
+}
+
+// The text of `parts[start..end]`, which are all in the same `depth` outer fields.
+fn MapKey.value_text(self, start: Size, end: Size, depth: Size) -> Text {
+  // allow(may-not-terminate): each level goes one field deeper, and a part has only so many.
+  var items = List<Text>(), at: Size = start
+  while at < end {
+    if @field(at, depth) is none {
+      items.push("{@parts[at]}")
+      at += 1
+    } else {
+      items.push(@record_text(edit at, end, depth))
+    }
   }
+
+  if items is [only] { only } else { "({items.join(", ")})" }
+}
+
+// The text of the record that starts at `at`, which is moved past it.
+fn MapKey.record_text(self, edit at: Size, end: Size, depth: Size) -> Text {
+  var items = List<Text>()
+  while at < end and @field(at, depth) is some(field) {
+    if field.starts_record and not items.is_empty() { break }
+
+    start = at
+    rest_of_field = KeyField { name: field.name, starts_record: false }
+    at += 1
+    while at < end and @field(at, depth) == rest_of_field { at += 1 }
+    items.push("{field.name}: {@value_text(start, at, depth + 1)}")
+  }
+
+  "({items.join(", ")})"
 }
 
 pub fn MapKey.of<K: AsKey>(key: K) -> MapKey {
   var parts = List<Scalar>()
   key.write_key(edit parts)
-  MapKey { parts }
+  if parts.all(part => part.fields.is_empty()) { return MapKey { parts } }
+
+  var fields = List<List<KeyField>>()
+  fields.reserve_exact(parts.size)
+  for edit part in parts { fields.push(replace(edit part.fields, [])) }
+  MapKey { parts, fields }
 }
 
 // Returns none unless this is the key of some K.
@@ -162,7 +219,19 @@ every variant of Nothing is AsKey {
 
 every record of AsKey is AsKey {
   fn write_key(self, edit parts: List<Scalar>) {
-    for field in Self { self[field].write_key(edit parts) }
+    record_start = parts.size
+    for field in Self {
+      field_start = parts.size
+      self[field].write_key(edit parts)
+      if not Self.facts.is_tuple {
+        for at in field_start..parts.size {
+          parts[at].fields.insert(0, KeyField {
+            name: field.name,
+            starts_record: at == record_start,
+          })
+        }
+      }
+    }
   }
 
   fn read_key(parts: [Scalar], edit used: Size) -> Self? {
