@@ -6,7 +6,7 @@ pub proof fn insertion_order_is_ignored(a: Map<MapKey, Tree<F64>>, b: Map<MapKey
   require every key: MapKey { identical(a.get(key), b.get(key)) }
   claim identical(in_key_order(a), in_key_order(b))
 
-  same_members_sorted(sorted_keys(a), sorted_keys(b), (x, y) => x < y)
+  entries_decide(in_key_order(a), in_key_order(b))
 }
 
 // So do maps that are given to `Tree.map`, with keys of the caller's own type.
@@ -362,4 +362,11 @@ proof fn entries_decide<T: Owned + Copy>(a: Tree<T>, b: Tree<T>) {
   if a.node() is :map(mine) and b.node() is :map(theirs) {
     same_members_sorted(mine.value, theirs.value, (x, y) => x < y)
   }
+}
+
+proof fn keys_never_tie(a: MapKey, b: MapKey) {
+  claim a < b or b < a or a == b
+
+  prove a.parts < b.parts or b.parts < a.parts or a.parts == b.parts
+  prove a.fields < b.fields or b.fields < a.fields or a.fields == b.fields
 }

@@ -141,24 +141,46 @@ fn map_of<T: Owned + Copy, K: Key + AsKey, V>(
   in_key_order(by_key)
 }
 
-fn in_key_order<T: Owned + Copy>(entries: Map<MapKey, Tree<T>>) -> Tree<T> {
-  claim result.node() is :map(keys) and keys.size == entries.size
+fn in_key_order<T: Owned + Copy>(take entries: Map<MapKey, Tree<T>>) -> Tree<T> {
+  claim result.node() is :map(keys) and keys.size == (old entries).size
   claim if result is :branch(branch) and branch.node is :map(keys) {
     every i, key in keys {
-      entries.has(key) and identical(branch.children[i], entries[key])
+      (old entries).has(key) and identical(branch.children[i], (old entries)[key])
     }
   }
 
-  keys = sorted_keys(entries)
-  children = keys.map(key => entries[key])
-  branch_of(:map(Frozen.of(keys)), children)
+  claim every key, child in old entries { result.has_entry(key, child) }
+
+  // The keys are copied so that they lie in order in memory, which makes a search of them faster.
+  sorted = sorted_entries(entries)
+  branch_of(:map(Frozen.of(sorted.map(entry => entry.0))), sorted.map(entry => entry.1))
 }
 
-fn sorted_keys<V>(entries: Map<MapKey, V>) -> List<MapKey> {
-  claim is_permutation(result, entries.keys())
-  claim result.strictly_sorted((a, b) => a < b)
+fn sorted_entries<V>(take entries: Map<MapKey, V>) -> List<(MapKey, V)> {
+  claim result.size == (old entries).size
+  claim every (key, value) in result {
+    (old entries).has(key) and identical(value, (old entries)[key])
+  }
 
-  entries.keys().sorted()
+  claim every key, _ in old entries {
+    any entry in result { entry.0 == key }
+  }
+
+  claim result.strictly_sorted((a, b) => a.0 < b.0)
+
+  var list = entries.into_list()
+  spec unsorted = list
+  prove list.all_distinct(entry => entry.0)
+  prove is_strict_weak_order(list, (a, b) => a.0 < b.0)
+  list.sort_with((a, b) => a.0 < b.0)
+  proof permutation_distinct(list, unsorted, entry => entry.0)
+  prove every j in 0..list.size {
+    every i in 0..j { list[i].0 < list[j].0 }
+  } by {
+    keys_never_tie(list[i].0, list[j].0)
+  }
+
+  list
 }
 
 pub fn Tree.node(self) -> Node {
