@@ -120,44 +120,51 @@ pub data MapKey {
 
 MapKey is Ordered
 
+// The text of some of a key's parts, and the position of the first.
+type KeyPiece { text: Text, position: Int }
+
 MapKey is Shown {
-  fn text(self) -> Text { @value_text(0, @parts.size, 0) }
+  // This works outward, with no recursion, so that `to` can name a key and still never panic.
+  fn text(self) -> Text {
+    var pieces = List.filled_by(@parts.size, at => KeyPiece { text: "{@parts[at]}", position: at })
+    levels = @fields.map(fields => fields.size).max() else 0
+    for depth in reverse 0..levels { pieces = @with_records_joined(pieces, depth) }
+    tuple_text(pieces)
+  }
 }
 
-fn MapKey.field(self, position: Size, depth: Size) -> read KeyField? {
-  (try @fields.get(position)).get(depth)
+fn MapKey.field_of(self, piece: KeyPiece, depth: Int) -> KeyField? {
+  @fields.get(piece.position)?.get(depth)
 }
 
-// The text of `parts[start..end]`, which are all in the same `depth` outer fields.
-fn MapKey.value_text(self, start: Size, end: Size, depth: Size) -> Text {
-  // allow(may-not-terminate): each level goes one field deeper, and a part has only so many.
-  var items = List<Text>(), at: Size = start
-  while at < end {
-    if @field(at, depth) is none {
-      items.push("{@parts[at]}")
-      at += 1
+// Makes one piece of each record that's inside `depth` others.
+fn MapKey.with_records_joined(self, pieces: [KeyPiece], depth: Int) -> List<KeyPiece> {
+  var joined = List<KeyPiece>(), field_texts = List<Text>(), record_start = 0, field_start = 0
+  for at, piece in pieces {
+    if @field_of(piece, depth) is some(field) {
+      next = if at + 1 < pieces.size { @field_of(pieces[at + 1], depth) } else { none }
+      goes_on = next?.starts_record == false
+      if goes_on and next?.name == field.name { continue }
+
+      field_texts.push("{field.name}: {tuple_text(pieces[field_start..=at])}")
+      field_start = at + 1
+      if goes_on { continue }
+
+      joined.push(KeyPiece { ..pieces[record_start], text: "({field_texts.join(", ")})" })
+      field_texts.clear()
     } else {
-      items.push(@record_text(edit at, end, depth))
+      joined.push(piece)
     }
+
+    record_start = at + 1
+    field_start = at + 1
   }
 
-  if items is [only] { only } else { "({items.join(", ")})" }
+  joined
 }
 
-// The text of the record that starts at `at`, which is moved past it.
-fn MapKey.record_text(self, edit at: Size, end: Size, depth: Size) -> Text {
-  var items = List<Text>()
-  while at < end and @field(at, depth) is some(field) {
-    if field.starts_record and not items.is_empty() { break }
-
-    start = at
-    rest_of_field = KeyField { name: field.name, starts_record: false }
-    at += 1
-    while at < end and @field(at, depth) == rest_of_field { at += 1 }
-    items.push("{field.name}: {@value_text(start, at, depth + 1)}")
-  }
-
-  "({items.join(", ")})"
+fn tuple_text(pieces: [KeyPiece]) -> Text {
+  if pieces is [only] { only.text } else { "({pieces.map(piece => piece.text).join(", ")})" }
 }
 
 pub fn MapKey.of<K: AsKey>(key: K) -> MapKey {
@@ -165,10 +172,10 @@ pub fn MapKey.of<K: AsKey>(key: K) -> MapKey {
   key.write_key(edit parts)
   if parts.all(part => part.fields.is_empty()) { return MapKey { parts } }
 
-  var fields = List<List<KeyField>>()
-  fields.reserve_exact(parts.size)
-  for edit part in parts { fields.push(replace(edit part.fields, [])) }
-  MapKey { parts, fields }
+  MapKey {
+    parts: parts.map(part => Scalar { ..part, fields: [] }),
+    fields: parts.map(part => part.fields),
+  }
 }
 
 // Returns none unless this is the key of some K.
@@ -224,18 +231,33 @@ every record of AsKey is AsKey {
       field_start = parts.size
       self[field].write_key(edit parts)
       if not Self.facts.is_tuple {
-        for at in field_start..parts.size {
-          parts[at].fields.insert(0, KeyField {
-            name: field.name,
-            starts_record: at == record_start,
-          })
-        }
+        put_in_field(edit parts, field.name, field_start, record_start)
       }
     }
   }
 
   fn read_key(parts: [Scalar], edit used: Size) -> Self? {
     Self { for _field<F> => try F.read_key(parts, edit used) } catch Unmet(_) { return none }
+  }
+}
+
+// Notes that the parts from `field_start` on are in this field, outside any that they have already.
+fn put_in_field(edit parts: List<Scalar>, name: Str, field_start: Size, record_start: Size) {
+  for at in field_start..parts.size {
+    invariant parts.size == (old parts).size
+    invariant every i, part in old parts {
+      parts[i].kind == part.kind
+        and parts[i].number == part.number
+        and parts[i].words == part.words
+        and parts[i].fields
+          == if field_start <= i < at {
+            [KeyField { name, starts_record: i == record_start }] + part.fields
+          } else {
+            part.fields
+          }
+    }
+
+    parts[at].fields.insert(0, KeyField { name, starts_record: at == record_start })
   }
 }
 
