@@ -209,3 +209,19 @@ test "a program's own type can be the leaf" {
   expect Tree<Complex>.of(wave).to<List<Complex>>() == wave
   expect Tree<F64>.of(wave).leaves() == [1.0, 2.0]
 }
+
+// test/own_leaves.sh checks that `Tree<Ratio>.of` these doesn't build.
+data Ratio { top: Int, bottom: Int }
+Ratio is Leaf
+
+type Boundary = open | wall
+
+test "a type needs a line for Nested only to be collected as a leaf" {
+  ratios: List<Ratio> = [Ratio { top: 1, bottom: 2 }, Ratio { top: 3, bottom: 4 }]
+  expect Tree<Int>.of(ratios).leaves() == [1, 2, 3, 4]
+  expect Tree<Int>.of(ratios).to<List<Ratio>>() == ratios
+  expect Tree<Complex>.of(ratios).to<List<Ratio>>() == ratios
+  expect Tree.list_of_leaves(ratios).leaves() == ratios
+  expect Tree<Ratio>.of((7, Tree.list_of_leaves(ratios))).leaves() == ratios
+  expect Tree.list_of_leaves([Boundary.open, Boundary.wall]).leaves() == [:open, :wall]
+}
