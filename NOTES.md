@@ -11,6 +11,7 @@
    and back is the list that I started with.
 7. Converting or combining trees never puts a value, or a part of a key, under a name other than the
    one I gave it. Trees that differ in such names are refused at the first path where they disagree.
+8. Every value of my leaf type that `Tree.of` reaches becomes a leaf, or the program doesn't build.
 
 ## Other rules
 - The order of a record's fields is part of its shape, since its leaves come in that order.
@@ -37,6 +38,8 @@
   `from_scalar` reads others.
 - Integer keys are ordered by value, texts by their bytes, plain cases by their names, and tuples and
   records part by part. Field names don't change the order.
+- `Tree<T>.of` and `to` don't build for a type that can hold a T, if T lacks its line for `Nested`,
+  even where the value holds none. The error names the line.
 - Only a leaf stretches: a list of one doesn't fit a list of three. A setting over a branch that has
   no leaves is accepted, and appears nowhere in the result.
 - A path in `stack`'s refusal begins with the index of the tree that doesn't fit.

@@ -8,10 +8,20 @@ pub fn Tree.of<T: Leaf>(value: any Nested<T>) -> Tree<T> { value.to_tree() }
 // Undoes `Tree.of`. It fails if the tree doesn't fit V, or would break one of V's own rules.
 pub fn Tree.to<T: Leaf, V: Nested<T>>(self) -> V fails Mismatch { V.from_tree(self) }
 
-// A type that `Tree.of` can collect as leaves.
-pub trait Leaf: Owned + Copy {
-  // Generic code can't ask whether two types are the same. So a Discrete leaf type is recognized by
-  // its name, and its values pass through a Scalar. Other leaf types keep these defaults.
+// Generic code can't ask whether two types are the same, so it compares their names.
+trait NamedType {
+  const type_name: Str
+  const full_type_name: Str
+}
+
+every other type is NamedType {
+  type_name = Self.facts.name
+  full_type_name = Self.facts.full_name
+}
+
+// A type that `Tree.of` can collect as leaves. If it isn't Discrete, it needs a line for Nested.
+pub trait Leaf: Owned + Copy + NamedType {
+  // A Discrete leaf type's values pass through a Scalar. Other leaf types keep these defaults.
   const discrete_name: Str = ""
   leaf_to_scalar(self) -> Scalar? uses nothing { none }
   leaf_from_scalar(_scalar: Scalar) -> Self? uses nothing { none }
@@ -24,9 +34,11 @@ every Discrete is Leaf {
 }
 
 // A type that converts to and from a tree with leaves of type T. A `data` record needs no line.
-pub trait Nested<T: Leaf>: Owned reads, builds {
+pub trait Nested<T: Leaf>: Owned + NamedType reads, builds {
   to_tree(self) -> Tree<T> uses nothing
   from_tree(tree: Tree<T>) -> Self fails Mismatch uses nothing
+
+  else "A leaf type T needs `T is Nested<T>`, and a type with hidden parts needs a Nested line too."
 }
 
 pub fn Tree.leaf_value(self) -> T fails Mismatch {
@@ -138,16 +150,35 @@ pub Map<K: Key + AsKey, V: Nested<T>> is Nested {
   }
 }
 
+// Code that goes through a V names this, which stops the build if V is the leaf type.
+const not_the_leaf<T: Leaf, V: NamedType>: () = refuse_leaf_type<T, V>()
+
+fn refuse_leaf_type<T: Leaf, V: NamedType>() fails Refused {
+  if T.full_type_name != V.full_type_name { return }
+
+  name = T.type_name
+  fail Refused {
+    message: "{name} is the leaf type, so it needs the line `{name} is Nested<{name}>`, whose "
+      + "`to_tree` returns `:leaf(self)` and whose `from_tree` returns `tree.leaf_value()`.",
+  }
+}
+
 every Discrete is Nested {
-  fn is_leaf() -> Bool { T.discrete_name == Self.facts.full_name }
+  const is_leaf: Bool = is_discrete_leaf()
+
+  fn is_discrete_leaf() -> Bool fails Refused {
+    if T.discrete_name == Self.facts.full_name { return true }
+    refuse_leaf_type<T, Self>()
+    false
+  }
 
   fn to_tree(self) -> Tree<T> {
-    if not is_leaf() { return branch_of(:fixed(Frozen.of(@to_scalar())), []) }
+    if not is_leaf { return branch_of(:fixed(Frozen.of(@to_scalar())), []) }
     :leaf(T.leaf_from_scalar(@to_scalar()) else panic("from_scalar must undo to_scalar"))
   }
 
   fn from_tree(tree: Tree<T>) -> Self {
-    scalar: Scalar? = if is_leaf() {
+    scalar: Scalar? = if is_leaf {
       tree.leaf_value().leaf_to_scalar()
     } else if tree.node() is :fixed(held) {
       held.value
@@ -182,6 +213,7 @@ every variant of Nested<T> is Nested {
   }
 
   fn to_tree(self) -> Tree<T> {
+    _ = not_the_leaf<T, Self>
     match self {
       for case(values) => {
         var children = List<Tree<T>>()
@@ -192,6 +224,7 @@ every variant of Nested<T> is Nested {
   }
 
   fn from_tree(tree: Tree<T>) -> Self {
+    _ = not_the_leaf<T, Self>
     for case in Self {
       if tree.node() is :case(found, _) and found.name == case.name {
         tree.check_node(case_node(case.index))
@@ -217,6 +250,7 @@ every record of Nested<T> is Nested {
   }
 
   fn to_tree(self) -> Tree<T> {
+    _ = not_the_leaf<T, Self>
     var children = List<Tree<T>>()
     children.reserve_exact(Self.facts.size)
     for field in Self { children.push(self[field].to_tree()) }
@@ -224,6 +258,7 @@ every record of Nested<T> is Nested {
   }
 
   fn from_tree(tree: Tree<T>) -> Self {
+    _ = not_the_leaf<T, Self>
     tree.check_node(own_node())
     Self { for field<F> => child_to<T, F>(tree, field.index) } catch Unmet(_) {
       fail tree.mismatch(:described("a valid {Self.facts.name}"))
@@ -234,11 +269,13 @@ every record of Nested<T> is Nested {
 // A refined or distinct type, a Box or a Frozen adds no level.
 every wrapper of Nested<T> is Nested {
   fn to_tree(self) -> Tree<T> {
+    _ = not_the_leaf<T, Self>
     for inner in Self { return self[inner].to_tree() }
     never
   }
 
   fn from_tree(tree: Tree<T>) -> Self {
+    _ = not_the_leaf<T, Self>
     Self { for _inner<F> => F.from_tree(tree) } catch Unmet(_) {
       fail tree.mismatch(:described("a valid {Self.facts.name}"))
     }

@@ -3,8 +3,8 @@
 set -eu
 mkdir -p tmp
 
-# Takes the leaf type, its declarations and the call.
-expect_refused() {
+# Takes the error's pattern, some declarations and a call.
+expect_error() {
   cat > tmp/own_leaf.stet <<END
 import leaves { Leaf, Tree }
 
@@ -12,10 +12,16 @@ $2
 
 fn main() { _ = $3 }
 END
-  if ! stet check tmp/own_leaf.stet 2>&1 | grep -q "error: refused: .*\`$1 is Nested<$1>\`"; then
+  if ! stet check tmp/own_leaf.stet 2>&1 | grep -q "error: $1"; then
     echo "$3 wasn't refused after: $2"
     exit 1
   fi
+}
+
+# Takes the leaf type in place of the pattern.
+expect_refused() {
+  name=${1%%<*}
+  expect_error "refused: .*\`$name is Nested<$name>\`" "$2" "$3"
 }
 
 ratio='data Ratio { top: Int, bottom: Int }
@@ -70,3 +76,7 @@ Own is leaves.Discrete {
   fn from_scalar(scalar: leaves.Scalar) -> Own? { Own { flag: try scalar.as_bool() } }
 }
 Own is Leaf { fn leaf_to_scalar(self) -> leaves.Scalar? { none } }'
+
+# One that holds a float can't be gone through, so the compiler's own error has to mention the line.
+expect_error 'unmet-trait: .*`T is Nested<T>`' 'data Own { re: F64 }
+Own is Leaf' 'Tree<Own>.of(List<Own>())'
