@@ -2,6 +2,8 @@
 import leaves { Shape, Tree }
 
 data Body { position: [F64; 3], velocity: [F64; 3], mass: F64 }
+data Cell { row: Int, col: Int }
+type Force = free | spring(k: F64, rest: F64)
 
 fn confirm(what: Str, is_right: Bool) {
   if not is_right { panic("{what} went wrong") }
@@ -35,6 +37,11 @@ fn main() {
   grid = Map.of_pairs(List.filled_by(250_000, i => ((i % 500, i / 500), F64(i))))
   confirm("converting a map", Tree<F64>.of(grid).to<Map<(Int, Int), F64>>() == grid)
   exercise("map", Tree.of(grid))
+
+  cells = List.filled_by(100_000, i => Cell { row: i % 500, col: i / 500 })
+  springs = Map.of(cells, cell => (cell, Force.spring(k: F64(cell.row), rest: F64(cell.col))))
+  confirm("converting names", Tree<F64>.of(springs).to<Map<Cell, Force>>() == springs)
+  exercise("names", Tree.of(springs))
 
   var chain = Tree.leaf(1.0)
   for _ in 0..5000 { chain = Tree.list([chain]) }

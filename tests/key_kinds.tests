@@ -76,6 +76,7 @@ fn samples(x: Int, y: Int, z: Int) -> List<Sample> {
     sample(Both { a: (cell, cell), b: z }, "(a: ({cell_text}, {cell_text}), b: {z})"),
     sample(Both { a: Both { a: x, b: y }, b: z }, "(a: (a: {x}, b: {y}), b: {z})"),
     sample(Both { a: x, b: Both { a: y, b: z } }, "(a: {x}, b: (a: {y}, b: {z}))"),
+    sample(Both { a: (), b: x }, "(b: {x})"),
     sample((x, y, true), "({x}, {y}, true)"),
     sample(Route { stops: [x, y] }, "({x}, {y}, true)"),
     sample(Both { a: x, b: Route { stops: [y] } }, "(a: {x}, b: ({y}, true))"),
