@@ -364,9 +364,4 @@ proof fn entries_decide<T: Owned + Copy>(a: Tree<T>, b: Tree<T>) {
   }
 }
 
-proof fn keys_never_tie(a: MapKey, b: MapKey) {
-  claim a < b or b < a or a == b
-
-  prove a.parts < b.parts or b.parts < a.parts or a.parts == b.parts
-  prove a.fields < b.fields or b.fields < a.fields or a.fields == b.fields
-}
+proof fn keys_never_tie(a: MapKey, b: MapKey) { claim a < b or b < a or a == b }

@@ -169,11 +169,8 @@ fn sorted_entries<V>(take entries: Map<MapKey, V>) -> List<(MapKey, V)> {
   claim result.strictly_sorted((a, b) => a.0 < b.0)
 
   var list = entries.into_list()
-  spec unsorted = list
-  prove list.all_distinct(entry => entry.0)
   prove is_strict_weak_order(list, (a, b) => a.0 < b.0)
   list.sort_with((a, b) => a.0 < b.0)
-  proof permutation_distinct(list, unsorted, entry => entry.0)
   prove every j in 0..list.size {
     every i in 0..j { list[i].0 < list[j].0 }
   } by {
