@@ -64,10 +64,13 @@ cases, or tuples and records of those. `to` checks your types' `where` rules.
 
 - Integers, texts and Bools that aren't of the leaf type are kept in the shape, as is the case that a
   variant is in. So names and ids survive a rebuild, and trees that differ in them don't match.
+- The names of a case's values and of a key's fields count, as a record's do. `spring(k, rest)`
+  doesn't fit `spring(rest, k)`, and a key `{ row, col }` fits neither `{ col, row }` nor a tuple.
+  Paths use those names, as in `$[(row: 1, col: 2)].rest`.
 - A float is never kept in the shape, so `Tree<Int>.of` a value that holds one doesn't compile.
 - For a record with private fields, write `pub Body is Nested<F64> { may read, build }`.
 - To make a type of your own the leaf, give it lines for `Leaf` and `Nested`, as `Complex` has in
-  tests/nested.tests. With only the first, `Tree.of` goes through it and finds no leaves.
+  tests/nested.tests. With only the first, `Tree.of` and `to` don't compile for it.
 
 ## What's proved
 
@@ -95,7 +98,11 @@ sample types in proved.stet, and not for your own types:
 
 - A Bool, a text or an integer of each width comes back from being a leaf, a fixed value or a key,
   and such keys are ordered as their values are. One record reads back from its key, and one tuple's
-  keys are ordered part by part.
+  and one record's keys are ordered part by part.
+- A key `{ row, col }` reads as another record with those fields. It never equals, or reads as, a
+  `{ col, row }` or a pair of Ints.
+- `to` reads `spring(k, rest)` as another type's `spring(k, rest)`, and refuses it as
+  `spring(rest, k)` or as a spring whose values have no names.
 - `to` undoes `Tree.of` for an F32, a List, an array and a Map, and for a record that holds a text, an
   array, a refined type, a record with a `where`, an optional and a variant.
 - For one record with a `where`, `to` never panics, and accepts exactly the trees that have its
@@ -113,6 +120,8 @@ These are only tested, mostly on generated values or against the plain model in 
 - Converting other types, such as tuples, recursive types, Boxes and leaves of your own type, and
   ignoring the order of insertion where maps are inside lists.
 - Which trees `to` refuses for other types, and the paths in all of its refusals.
+- That other keys and cases keep their names in a tree, including keys with your own lines.
+- That a leaf type without its line for `Nested` doesn't compile.
 - `paths`, `at`, printing, and the order of keys that are plain cases.
 - That a small tree is refused without first taking memory for a huge shape or count.
 
@@ -134,5 +143,7 @@ These are checked at run time:
 - `at` goes through a record's fields one by one, so keep thousands of names in a map.
 - `to` doesn't compile for a type that holds an array of size 0, such as `[F64; 0]`. `Tree.of` takes
   one, and `to` can read it back as a List.
+- If a leaf type lacks its line for `Nested`, and has a part that doesn't convert, such as a float,
+  the compiler's error names that part and the missing line, but calls the type T.
 - `Tree.of` doesn't compile for other types of std, such as Char, Set and Duration, unless you wrap
   them in a type that has a line for `Nested`.
