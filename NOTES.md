@@ -12,6 +12,9 @@
 7. Converting or combining trees never puts a value, or a part of a key, under a name other than the
    one I gave it. Trees that differ in such names are refused at the first path where they disagree.
 8. Every value of my leaf type that `Tree.of` reaches becomes a leaf, or the program doesn't build.
+9. Putting back changes the selected leaves and nothing else. Taking again gives the values that I
+   put, and putting back what I took gives the tree that I had.
+10. A leaf's printed path, used as a pattern, chooses that leaf and no other.
 
 ## Other rules
 - The order of a record's fields is part of its shape, since its leaves come in that order.
@@ -47,3 +50,16 @@
   later list of another size that's refused.
 - `to` reports a record's broken `where` at the record's own path, and only once all its fields fit.
 - Stacking no trees gives an empty list in place of each leaf.
+- A pattern has only the spelling that a path prints in. So `$[01]`, `$."mass"` and `$[(1,2)]` aren't
+  patterns. All of its text is read before any step is taken, even past an empty container.
+- `[1]` in a pattern leads to a list's item, to a case's value that has no name, or to a map's entry
+  for the integer 1.
+- A place where a pattern's step can't be taken is dropped. If that drops all the places, the pattern
+  is refused with a `Mismatch` at the first of them. `[*]` can be taken from an empty container,
+  which includes a case with no values, and steps that have no places to start from are accepted.
+- Leaving out wins over choosing. A left-out pattern is checked even if nothing is chosen.
+- Taking and putting back check the tree's whole shape, and do so before counting the values.
+- Of settings that overlap, the later wins, but each has to fit all of its places. One that doesn't
+  is refused at the first such place in leaf order.
+- The earliest pattern or setting that's refused is the one reported, even if a later text isn't a
+  pattern at all.
