@@ -3,7 +3,8 @@
 
 pub module
 
-part keys, tree, shape, paths, mismatch, stretch, levels, stack, nested, laws
+part keys, tree, shape, paths, mismatch, stretch, levels, stack, nested, patterns, laws
 
 import json
+import scan { Scanner }
 import type_parts { Array, Nothing, Refused, Unmet }

@@ -20,9 +20,11 @@ TreePath is Shown {
   fn text(self) -> Text { "${@steps.map(step => "{step}").join("")}" }
 }
 
+const word_bytes = ascii_set_where(c => c.is_letter() or c.is_digit() or c == '_')
+
 // Quotes a name that could be misread, such as "a.b".
 fn field_text(name: Str) -> Text {
-  is_word = not name.is_empty() and name.bytes.all(c => c.is_letter() or c.is_digit() or c == '_')
+  is_word = not name.is_empty() and name.bytes.all(c => word_bytes.has(c))
   if is_word { name } else { json.quote(name) }
 }
 
