@@ -3,7 +3,8 @@
 
 pub module
 
-part keys, tree, shape, paths, mismatch, stretch, levels, stack, nested, patterns, laws
+part keys, tree, shape, paths, mismatch, stretch, levels, stack, nested, laws
+part patterns, places, settings
 
 import json
 import scan { Scanner }
