@@ -80,18 +80,22 @@ pub fn Tree.at(self, path: TreePath) -> Tree<T>? {
 }
 
 // The path of each leaf, in leaf order.
-pub fn Shape.paths(self) -> List<TreePath> {
+pub fn Shape.paths(self) -> List<TreePath> { @paths_where(:leaf(true)) }
+
+// The paths of the leaves at which `mask` is true, once it's stretched over this shape.
+fn Shape.paths_where(self, mask: Tree<Bool>) -> List<TreePath> {
   var here = TreePath {}, paths = List<TreePath>()
-  @skeleton.add_paths_to(edit paths, edit here)
+  @skeleton.add_paths_to(edit paths, edit here, mask)
   paths
 }
 
-fn Tree.add_paths_to(self, edit paths: List<TreePath>, edit here: TreePath) {
+fn Tree.add_paths_to(self, edit paths: List<TreePath>, edit here: TreePath, mask: Tree<Bool>) {
+  if mask is :leaf(false) { return }
   :branch(branch) = self else return paths.push(here)
 
   for position, child in branch.children {
     here.steps.push(branch.node.step(position))
-    child.add_paths_to(edit paths, edit here)
+    child.add_paths_to(edit paths, edit here, mask.setting_for(position))
     here.steps.pop()
   }
 }

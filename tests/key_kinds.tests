@@ -1,5 +1,5 @@
 // Keys of many types, made from the same numbers, and each compared with all the others.
-import leaves { AsKey, MapKey, Scalar, Tree }
+import leaves { AsKey, MapKey, Mismatch, Scalar, Shape, Tree }
 
 data Cell { row: Int, col: Int }
 data Square { row: Int, col: Int }
@@ -40,12 +40,13 @@ Holder<K: AsKey> is AsKey {
 }
 
 // Two samples are the same key exactly if they have the same text.
-data Sample { key: MapKey, text: Text, read_as_own_type: fn(MapKey) -> MapKey? }
+data Sample { key: MapKey, text: Text, map: Shape, read_as_own_type: fn(MapKey) -> MapKey? }
 
 fn read_as<K: AsKey>(key: MapKey) -> MapKey? { MapKey.of(try key.to<K>()) }
 
-fn sample<K: AsKey>(key: K, text: Str) -> Sample {
-  Sample { key: MapKey.of(key), text, read_as_own_type: read_as<K>(_) }
+fn sample<K: Key + Copy + AsKey>(key: K, text: Str) -> Sample {
+  map = Tree<F64>.of(Map.of_pairs([(key, 0.0)])).shape()
+  Sample { key: MapKey.of(key), text, map, read_as_own_type: read_as<K>(_) }
 }
 
 fn samples(x: Int, y: Int, z: Int) -> List<Sample> {
@@ -109,4 +110,48 @@ test "keys with different parts are ordered by those, whatever their names" {
   keys = (samples(1, 2, 3) + samples(1, 1, 4) + samples(2, 1, 3)).map(each => each.key)
   expect keys.sorted().map(key => key.parts).is_sorted()
   expect MapKey.of(Cell { row: 1, col: 2 }).parts == MapKey.of((1, 2)).parts
+}
+
+// A line that puts a record's parts in another order.
+data Reversed { cell: Cell }
+
+Reversed is AsKey {
+  fn write_key(self, edit parts: List<Scalar>) {
+    AsKey.write_key(@cell, edit parts)
+    parts.reverse()
+  }
+
+  fn read_key(_parts: [Scalar], edit _used: Size) -> Reversed? { none }
+}
+
+// And one that lets a map have keys that differ only in their names.
+type Mixed = bare(Int) | row(Row) | col(Col)
+
+Mixed is AsKey {
+  fn write_key(self, edit parts: List<Scalar>) {
+    match self {
+      :bare(key) => AsKey.write_key(key, edit parts)
+      :row(key) => AsKey.write_key(key, edit parts)
+      :col(key) => AsKey.write_key(key, edit parts)
+    }
+  }
+
+  fn read_key(_parts: [Scalar], edit _used: Size) -> Mixed? { none }
+}
+
+test "a key is reached by the pattern that it prints as, and by no other" {
+  all = samples(1, -2, 3)
+    + [sample(Reversed { cell: Cell { row: 1, col: 2 } }, "((col: 2), (row: 1))")]
+  for mine in all {
+    for theirs in all {
+      count = mine.map.select(["$[{theirs.text}]"]).count() catch Mismatch(_) { 0 }
+      expect count == if mine.text == theirs.text { 1 } else { 0 }
+    }
+  }
+}
+
+test "a pattern tells apart keys of one map that differ only in their names" {
+  keys = [1, 2].flat_map(n => [Mixed.bare(n), :row(Row { row: n }), :col(Col { col: n })])
+  shape = Tree<F64>.of(Map.of(keys, key => (key, 0.0))).shape()
+  for position, path in shape.paths() { expect shape.select(["{path}"]).positions == [position] }
 }

@@ -2,7 +2,7 @@
 import leaves { Mismatch, NotAPattern, Tree, WrongLeafCount }
 import ./model { Model }
 
-data Body { id: Int, position: List<F64>, mass: F64 }
+pub data Body { id: Int, position: List<F64>, mass: F64 }
 pub data World { name: Text, bodies: List<Body>, gases: Map<Text, F64> }
 
 pub fn pond() -> World {
