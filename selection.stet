@@ -1,4 +1,4 @@
-// Choosing some of a shape's leaves by pattern.
+// Choosing some of a shape's leaves by pattern, taking them from a tree and putting them back.
 part of leaves
 
 // Some of a shape's leaves. It serves every tree of that shape, whatever the type of its leaves.
@@ -27,3 +27,23 @@ pub fn Selection.count(self) -> Size { @positions.size }
 
 // The path of each selected leaf, in leaf order.
 pub fn Selection.paths(self) -> List<TreePath> { @shape.paths_where(@mask) }
+
+// The tree's selected leaves, in leaf order. The whole tree must have the selection's shape.
+pub fn Selection.take_from<T: Owned + Copy>(self, tree: Tree<T>) -> List<T> fails Mismatch {
+  @shape.check(tree)
+  leaves = tree.leaves()
+  @positions.map(position => leaves[position])
+}
+
+// The tree with these values in place of its selected leaves.
+pub fn Selection.put_into<T: Owned + Copy>(self, tree: Tree<T>, values: [T]) -> Tree<T>
+    fails Mismatch | WrongLeafCount {
+  @shape.check(tree)
+  if values.size != @count() {
+    fail WrongLeafCount { expected: @count(), found: values.size }
+  }
+
+  var leaves = tree.leaves()
+  for at, position in @positions { leaves[position] = values[at] }
+  @shape.rebuild(leaves)
+}
