@@ -108,6 +108,27 @@ pub proof fn unstacking_undoes_stacking(shape: Shape, trees: List<Tree<F64>>, co
   }
 }
 
+// Taking again gives the very values that were put.
+pub proof fn taking_undoes_putting(selection: Selection, tree: Tree<F64>, values: List<F64>) {
+  claim if selection.put_into(tree, values) returns changed {
+    selection.shape.describes(changed)  // So taking isn't refused.
+      and if selection.take_from(changed) returns taken { identical(taken, values) }
+  }
+}
+
+// Putting back what was taken gives the very same tree.
+pub proof fn putting_undoes_taking(selection: Selection, tree: Tree<F64>) {
+  claim if selection.take_from(tree) returns values {
+    identical(selection.put_into(tree, values), tree)
+  }
+
+  if selection.take_from(tree) returns values and selection.put_into(tree, values) returns back {
+    same_shape_same_count(selection.shape.skeleton, tree)
+    same_shape_same_count(selection.shape.skeleton, back)
+    shape_and_leaves_decide(selection.shape.skeleton, tree, back)
+  }
+}
+
 proof fn matrix_comes_back(first: [F64], second: [F64], third: [F64], rows: Int, columns: Int) {
   require rows >= 0 and columns >= 0
   require is_transposed(second, first, rows, columns)

@@ -16,6 +16,10 @@ fn Node.reach(self, step: PatternStep) -> Children? {
   }
 }
 
+spec fn Node.leads_to(self, step: PatternStep, position: Int) -> Bool {
+  @reach(step) is some(reached) and reached.from <= position < reached.to
+}
+
 // Unlike `position`, this goes by how a step prints, so `[1]` is an index and a key.
 fn Node.position_printed_as(self, step: Step) -> Int? {
   :map(keys) = self else return @position(step)
@@ -47,11 +51,13 @@ fn Tree.reached_by(self, step: PatternStep) -> [Tree<T>] {
 fn Pattern.check_steps(self, skeleton: Tree<()>) fails Mismatch {
   var places: List<Tree<()>> = [skeleton]
   for taken, step in @steps {
+    if places.is_empty() { return }
     if places.all(place => place.node().reach(step) is none) {
-      expected = Expected.described("the step {step} of {self}")
-      refusal = first_refusal(skeleton, @steps[..taken], place => place.mismatch(expected))
-      if refusal is some(mismatch) { fail mismatch }
-      return  // An empty container left no places.
+      fail Mismatch {
+        path: first_path(skeleton, @steps[..taken]) else panic("these steps reached a place"),
+        expected: :described("the step {step} of {self}"),
+        found: places[0].node(),
+      }
     }
 
     var next = List<Tree<()>>()
@@ -60,18 +66,79 @@ fn Pattern.check_steps(self, skeleton: Tree<()>) fails Mismatch {
   }
 }
 
-// Tries each place that the steps reach, in leaf order. A refusal's path is from the skeleton's
-// top.
-fn first_refusal(
-  skeleton: Tree<()>,
-  steps: [PatternStep],
-  refusal_at: fn(Tree<()>) -> Mismatch?,
-) -> Mismatch? {
-  step = steps.first() else return refusal_at(skeleton)
+// The path of the first place in leaf order that the steps reach.
+fn first_path(skeleton: Tree<()>, steps: [PatternStep]) -> TreePath? {
+  step = steps.first() else return TreePath {}
 
   reached = try skeleton.node().reach(step)
   for at in reached.from..reached.to {
-    if first_refusal(skeleton.children()[at], steps[1..], refusal_at) is some(mismatch) {
+    var path = first_path(skeleton.children()[at], steps[1..]) else continue
+    path.steps.insert(0, skeleton.node().step(at))
+    return path
+  }
+
+  none
+}
+
+// Whether the setting can be stretched over every place that the steps reach.
+spec fn fits_places<T: Owned + Copy>(
+  skeleton: Tree<()>,
+  steps: [PatternStep],
+  setting: Tree<T>,
+) -> Bool {
+  if steps.size == 0 { return fits(skeleton, setting, :prefix) }
+
+  :branch(branch) = skeleton else return true
+  every at, child in branch.children {
+    if branch.node.leads_to(steps[0], at) { fits_places(child, steps[1..], setting) }
+  }
+}
+
+// Like `first_disagree_at`, in the first of those places that the setting doesn't fit.
+spec fn first_misfits_at<T: Owned + Copy>(
+  skeleton: Tree<()>,
+  steps: [PatternStep],
+  setting: Tree<T>,
+  path: [Step],
+  expected: Node,
+  found: Node,
+) -> Bool {
+  if steps.size == 0 {
+    return first_disagree_at(skeleton, setting, :prefix, path, expected, found)
+  }
+
+  path.size > 0 and skeleton is :branch(branch) and any at, child in branch.children {
+    branch.node.leads_to(steps[0], at)
+      and path[0] == branch.node.step(at)
+      and first_misfits_at(child, steps[1..], setting, path[1..], expected, found)
+      and every i in 0..at {
+        if branch.node.leads_to(steps[0], i) {
+          fits_places(branch.children[i], steps[1..], setting)
+        }
+      }
+  }
+}
+
+fn first_misfit<T: Owned + Copy>(
+  skeleton: Tree<()>,
+  steps: [PatternStep],
+  setting: Tree<T>,
+) -> Mismatch? {
+  claim (result is none) == fits_places(skeleton, steps, setting)
+  claim if result is some(mismatch) {
+    mismatch.expected is :node(node)
+      and first_misfits_at(skeleton, steps, setting, mismatch.path.steps, node, mismatch.found)
+  }
+
+  step = steps.first() else return first_mismatch(skeleton, setting, :prefix)
+
+  reached = try skeleton.node().reach(step)
+  for at in reached.from..reached.to {
+    invariant every i, child in skeleton.children() {
+      if reached.from <= i < at { fits_places(child, steps[1..], setting) }
+    }
+
+    if first_misfit(skeleton.children()[at], steps[1..], setting) is some(mismatch) {
       return mismatch.under(skeleton.node().step(at))
     }
   }

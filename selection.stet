@@ -7,6 +7,8 @@ pub type Selection {
   mask: Tree<Bool>,  // Stretched over the shape, this is true at each selected leaf.
   pub readonly positions: List<Size>,  // Where those are in the list of all the leaves.
 }
+  claim @positions.strictly_sorted((a, b) => a < b)
+  claim every position in @positions { position < @shape.leaf_count }
 
 // Selects each leaf that's at or under a chosen place, and not at or under one that's left out.
 pub fn Shape.select(self, chosen: [Str], left_out: [Str] = []) -> Selection
@@ -15,12 +17,28 @@ pub fn Shape.select(self, chosen: [Str], left_out: [Str] = []) -> Selection
     + left_out.map(pattern => (pattern, Tree.leaf(false)))
   mask = combined(@skeleton, false, marks)
 
+  flags = stretched(mask, @skeleton)
+  proof same_shape_same_count(@skeleton, flags)
+  Selection { shape: self, mask, positions: true_positions(flags.leaves()) }
+}
+
+fn true_positions(flags: [Bool]) -> List<Size> {
+  claim result.strictly_sorted((a, b) => a < b)
+  claim every position in result { position < flags.size }
+  claim every position, flag in flags { result.has(position) == flag }
+
   var positions = List<Size>()
-  for position, is_selected in stretched(mask, @skeleton).leaves() {
-    if is_selected { positions.push(position) }
+  for at, flag in flags {
+    invariant positions.strictly_sorted((a, b) => a < b)
+    invariant every position in positions { position < at and flags[position] }
+    invariant every position in 0..at {
+      if flags[position] { positions.has(position) }
+    }
+
+    if flag { positions.push(at) }
   }
 
-  Selection { shape: self, mask, positions }
+  positions
 }
 
 pub fn Selection.count(self) -> Size { @positions.size }
@@ -28,9 +46,20 @@ pub fn Selection.count(self) -> Size { @positions.size }
 // The path of each selected leaf, in leaf order.
 pub fn Selection.paths(self) -> List<TreePath> { @shape.paths_where(@mask) }
 
+// Whether `values` are the tree's selected leaves.
+pub spec fn Selection.has_values<T: Owned + Copy>(self, tree: Tree<T>, values: [T]) -> Bool {
+  values.size == @positions.size
+    and every i, position in @positions { identical(tree.leaf_list().get(position), values[i]) }
+}
+
 // The tree's selected leaves, in leaf order. The whole tree must have the selection's shape.
 pub fn Selection.take_from<T: Owned + Copy>(self, tree: Tree<T>) -> List<T> fails Mismatch {
+  claim succeeds == @shape.describes(tree)
+  claim if fails mismatch { mismatch.is_first_between(@shape.skeleton, tree, :exact) }
+  claim if succeeds { @has_values(tree, result) }
+
   @shape.check(tree)
+  proof same_shape_same_count(@shape.skeleton, tree)
   leaves = tree.leaves()
   @positions.map(position => leaves[position])
 }
@@ -38,12 +67,35 @@ pub fn Selection.take_from<T: Owned + Copy>(self, tree: Tree<T>) -> List<T> fail
 // The tree with these values in place of its selected leaves.
 pub fn Selection.put_into<T: Owned + Copy>(self, tree: Tree<T>, values: [T]) -> Tree<T>
     fails Mismatch | WrongLeafCount {
+  claim (fails Mismatch) == not @shape.describes(tree)
+  claim succeeds == (@shape.describes(tree) and values.size == @count())
+  claim if fails Mismatch(mismatch) { mismatch.is_first_between(@shape.skeleton, tree, :exact) }
+  claim if fails WrongLeafCount(wrong) { wrong.expected == @count() and wrong.found == values.size }
+  claim if succeeds { @shape.describes(result) and @has_values(result, values) }
+
+  // A leaf that isn't selected never changes.
+  claim if succeeds {
+    every position, leaf in tree.leaf_list() {
+      @positions.has(position) or identical(result.leaf_list().get(position), leaf)
+    }
+  }
+
   @shape.check(tree)
   if values.size != @count() {
     fail WrongLeafCount { expected: @count(), found: values.size }
   }
 
+  proof same_shape_same_count(@shape.skeleton, tree)
   var leaves = tree.leaves()
-  for at, position in @positions { leaves[position] = values[at] }
+  for at, position in @positions {
+    invariant leaves.size == @shape.leaf_count
+    invariant every i in 0..at { identical(leaves[@positions[i]], values[i]) }
+    invariant every other, leaf in tree.leaf_list() {
+      @positions.has(other) or identical(leaves[other], leaf)
+    }
+
+    leaves[position] = values[at]
+  }
+
   @shape.rebuild(leaves)
 }
