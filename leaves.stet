@@ -4,7 +4,7 @@
 pub module
 
 part keys, tree, shape, paths, mismatch, stretch, levels, stack, nested, laws
-part patterns, places, settings, selection
+part patterns, places, settings, selection, routes
 
 import json
 import scan { Scanner }

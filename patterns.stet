@@ -26,6 +26,11 @@ fn Pattern.parse(written: Str) -> Pattern fails NotAPattern {
   fail NotAPattern { written }
 }
 
+spec fn steps_of(written: Str) -> [PatternStep]? {
+  opaque
+  if Pattern.parse(written) returns pattern { pattern.steps } else { none }
+}
+
 fn read_pattern(written: Str) -> Pattern? {
   var input = scan.new(written.trim_prefix("$")), steps = List<PatternStep>()
   while not input.is_at_end() { steps.push(try read_step(edit input)) }

@@ -10,15 +10,39 @@ pub type Selection {
   claim @positions.strictly_sorted((a, b) => a < b)
   claim every position in @positions { position < @shape.leaf_count }
 
+spec fn any_reaches(skeleton: Tree<()>, patterns: [Str], route: [Int]) -> Bool {
+  any written in patterns {
+    steps_of(written) is some(steps) and is_reached(skeleton, steps, route)
+  }
+}
+
 // Selects each leaf that's at or under a chosen place, and not at or under one that's left out.
 pub fn Shape.select(self, chosen: [Str], left_out: [Str] = []) -> Selection
     fails NotAPattern | Mismatch {
+  claim if succeeds { identical(result.shape, self) }
+  claim every route: [Int] {
+    if succeeds and @skeleton.leaf_position(route) is some(position) {
+      result.positions.has(position)
+        == (any_reaches(@skeleton, chosen, route) and not any_reaches(@skeleton, left_out, route))
+    }
+  }
+
   marks = chosen.map(pattern => (pattern, Tree.leaf(true)))
     + left_out.map(pattern => (pattern, Tree.leaf(false)))
   mask = combined(@skeleton, false, marks)
 
   flags = stretched(mask, @skeleton)
   proof same_shape_same_count(@skeleton, flags)
+  prove every route: [Int] {
+    if @skeleton.leaf_position(route) is some(position) {
+      flags.leaf_list().get(position)
+        == (any_reaches(@skeleton, chosen, route) and not any_reaches(@skeleton, left_out, route))
+    }
+  } by {
+    stretching_follows_routes(@skeleton, mask, flags, route)
+    leaving_out_wins(@skeleton, marks, chosen, left_out, route)
+  }
+
   Selection { shape: self, mask, positions: true_positions(flags.leaves()) }
 }
 
