@@ -124,7 +124,6 @@ pub proof fn putting_undoes_taking(selection: Selection, tree: Tree<F64>) {
 
   if selection.take_from(tree) returns values and selection.put_into(tree, values) returns back {
     same_shape_same_count(selection.shape.skeleton, tree)
-    same_shape_same_count(selection.shape.skeleton, back)
     shape_and_leaves_decide(selection.shape.skeleton, tree, back)
   }
 }

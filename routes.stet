@@ -66,21 +66,7 @@ proof fn stretching_follows_routes<T: Owned + Copy>(
         branch.children[at],
         route[1..],
       )
-    } else {
-      a_position_is_in_range(skeleton, route)
-      same_shape_same_count(skeleton, deep)
     }
-  }
-}
-
-proof fn a_position_is_in_range(skeleton: Tree<()>, route: [Int]) {
-  claim if skeleton.leaf_position(route) is some(position) {
-    0 <= position < skeleton.leaf_list().size
-  }
-
-  if skeleton.leaf_position(route) is not none and skeleton is :branch(branch) {
-    leaves_split_at(branch.children, route[0])
-    a_position_is_in_range(branch.children[route[0]], route[1..])
   }
 }
 
@@ -110,7 +96,6 @@ proof fn leaving_out_wins(
     == (any_reaches(skeleton, chosen, route) and not any_reaches(skeleton, left_out, route))
 
   if left_out.size > 0 {
-    prove identical(marks[marks.size - 1].0, left_out[left_out.size - 1])
     leaving_out_wins(
       skeleton,
       marks[..marks.size - 1],
@@ -119,7 +104,6 @@ proof fn leaving_out_wins(
       route,
     )
   } else if chosen.size > 0 {
-    prove identical(marks[marks.size - 1].0, chosen[chosen.size - 1])
     leaving_out_wins(skeleton, marks[..marks.size - 1], chosen[..chosen.size - 1], left_out, route)
   }
 }

@@ -53,12 +53,6 @@ fn true_positions(flags: [Bool]) -> List<Size> {
 
   var positions = List<Size>()
   for at, flag in flags {
-    invariant positions.strictly_sorted((a, b) => a < b)
-    invariant every position in positions { position < at and flags[position] }
-    invariant every position in 0..at {
-      if flags[position] { positions.has(position) }
-    }
-
     if flag { positions.push(at) }
   }
 
@@ -83,7 +77,6 @@ pub fn Selection.take_from<T: Owned + Copy>(self, tree: Tree<T>) -> List<T> fail
   claim if succeeds { @has_values(tree, result) }
 
   @shape.check(tree)
-  proof same_shape_same_count(@shape.skeleton, tree)
   leaves = tree.leaves()
   @positions.map(position => leaves[position])
 }
@@ -112,7 +105,6 @@ pub fn Selection.put_into<T: Owned + Copy>(self, tree: Tree<T>, values: [T]) -> 
   proof same_shape_same_count(@shape.skeleton, tree)
   var leaves = tree.leaves()
   for at, position in @positions {
-    invariant leaves.size == @shape.leaf_count
     invariant every i in 0..at { identical(leaves[@positions[i]], values[i]) }
     invariant every other, leaf in tree.leaf_list() {
       @positions.has(other) or identical(leaves[other], leaf)

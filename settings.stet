@@ -62,6 +62,7 @@ fn combined<T: Owned + Copy>(skeleton: Tree<()>, default: T, settings: [(Str, Tr
 
   var overlay = Overlay<T>.whole(:leaf(default))
   for at, (written, setting) in settings {
+    // A setting is laid over the others only once it fits, so the final stretch can't be refused.
     invariant overlay.fits_over(skeleton)
     invariant every route: [Int] {
       if skeleton.leaf_position(route) is not none {
