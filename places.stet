@@ -53,8 +53,9 @@ fn Pattern.check_steps(self, skeleton: Tree<()>) fails Mismatch {
   for taken, step in @steps {
     if places.is_empty() { return }
     if places.all(place => place.node().reach(step) is none) {
+      way_back = first_way_back(skeleton, @steps[..taken]) else panic("these steps reached a place")
       fail Mismatch {
-        path: first_path(skeleton, @steps[..taken]) else panic("these steps reached a place"),
+        path: TreePath { steps: way_back.reversed() },
         expected: :described("the step {step} of {self}"),
         found: places[0].node(),
       }
@@ -66,15 +67,16 @@ fn Pattern.check_steps(self, skeleton: Tree<()>) fails Mismatch {
   }
 }
 
-// The path of the first place in leaf order that the steps reach.
-fn first_path(skeleton: Tree<()>, steps: [PatternStep]) -> TreePath? {
-  step = steps.first() else return TreePath {}
+// The path of the first place in leaf order that the steps reach. It's backward, so that building a
+// long one doesn't keep moving it.
+fn first_way_back(skeleton: Tree<()>, steps: [PatternStep]) -> List<Step>? {
+  step = steps.first() else return []
 
   reached = try skeleton.node().reach(step)
   for at in reached.from..reached.to {
-    var path = first_path(skeleton.children()[at], steps[1..]) else continue
-    path.steps.insert(0, skeleton.node().step(at))
-    return path
+    var way_back = first_way_back(skeleton.children()[at], steps[1..]) else continue
+    way_back.push(skeleton.node().step(at))
+    return way_back
   }
 
   none

@@ -2,6 +2,7 @@
 // small tree mustn't depend on the shape's size.
 import leaves { Shape, Tree, UnknownCount }
 import ./model { Difference, Edits, Model, refused_for }
+import ./pattern_model { complaint }
 
 // Pairs of pairs, this many levels deep.
 fn pairs(levels: Size) -> Shape {
@@ -53,4 +54,14 @@ test "stretching refuses a huge shape, even after a setting that fits" {
   settings = Tree.list([:leaf(1), Tree.list_of_leaves([2])])
   expect refused_for(() => { _ = settings.stretch_over(pairs(depth)) })
     == Difference { path: "$[1]", expected: "list 2", found: "list 1" }
+}
+
+test "a pattern or a setting is refused for a huge shape, even after one that's accepted" {
+  huge = pairs(depth)
+  expect complaint(() => { _ = huge.select(["$[*]"], ["$[*][1].x"]) })
+    == "at $[0][1]: expected the step .x of $[*][1].x, but found a list of 2"
+
+  settings: List<(Str, Tree<Int>)> = [("$", :leaf(1)), ("$[1][*]", Tree.list([]))]
+  expect complaint(() => { _ = huge.with_settings(0, settings) })
+    == "at $[1][0]: expected a list of 2, but found a list of 0"
 }
