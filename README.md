@@ -2,7 +2,7 @@
 
 A Stet package that takes nested lists, records and maps apart into one flat list of leaves and a
 reusable shape, and rebuilds them from new leaves. It also stretches a shallow tree over a deep one,
-and swaps a tree's inner and outer levels.
+swaps a tree's inner and outer levels, and chooses leaves or gives them settings by pattern.
 
 Add it to your project with `stet add PATH/TO/leaves sim/leaves`, and then:
 
@@ -47,6 +47,10 @@ demo/main.stet is a slightly larger program.
 | `tree.stretch_over(shape)` | Repeat each leaf over the branch that the shape has at its path. |
 | `shape.stack(trees)`, `shape.unstack(tree)` | Turn trees of this shape into one tree of lists, and back. |
 | `tree.transpose(outer, inner)` | Swap any two levels, as from a map of records to a record of maps. |
+| `shape.select(chosen, left_out)` | Make a `Selection` of leaves from patterns. `left_out` is optional. |
+| `selection.count()`, `.paths()`, `.positions` | Count its leaves, name them, or find them in the full flat list. |
+| `selection.take_from(tree)`, `.put_into(tree, values)` | Get its leaves as a flat list, or a tree with others in their places. |
+| `shape.with_settings(default, settings)` | Make a tree from a default and a list of `(pattern, setting)`. |
 | `Shape.list(n)`, `outer.around(inner)` | Make a shape without a tree. |
 | `shape.leaf_count`, `shape.paths()` | Count the leaves, and name each by its path. |
 | `tree.at(path)`, `.node()`, `.children()`, `.leaf_value()` | Look inside a tree. |
@@ -55,6 +59,43 @@ Leaves come in the order of a list's items, a record's fields and a map's sorted
 doesn't fit fails with a `Mismatch`, which has the `path`, what was `expected` and what was `found`.
 `rebuild` fails with `WrongLeafCount`. A shape with no leaves can't show how many trees were stacked,
 so there `unstack` fails with `UnknownCount` unless you pass it a `count`.
+
+## Patterns
+
+Say that your solver moves every body's position, but not its mass. Make a selection once, and use
+it to split and merge those numbers at each step. This is from demo/solver.stet, where `world` is the
+tree of two bodies:
+
+```stet
+shape = world.shape()
+
+moving = shape.select(["$.bodies"], left_out: ["$.bodies[*].mass"])
+Console.print("{moving.take_from(world)}")  // [1, 2, 4, 5]
+
+strides = shape.with_settings(0.5, [("$.bodies[*].position[1]", Tree.leaf(10.0))])
+solved = solve(moving.take_from(world), moving.take_from(strides))
+moved = moving.put_into(world, solved).to<World>()
+Console.print("{moved.bodies[1]}")  // Body { id: 2, position: [4.5, 15], mass: 6 }
+
+_ = shape.select(["$.bodies"], left_out: ["$.bodies[*].mas"]) catch refusal {
+  Console.print("{refusal}")  // at $.bodies[0]: expected the step .mas of $.bodies[*].mas, but …
+}
+```
+
+A pattern is written exactly as a path prints, as in `$.gases["argon"]` or `$[(row: 1, col: 2)].k`,
+and any step may be `[*]`, for every child of a list, record, map or case.
+
+- A place where a step can't be taken is dropped, so `$[*].k` finds the springs among the rods. If
+  that drops every place, the call fails with a `Mismatch` at the first. Once an empty container
+  leaves no places, the rest is accepted, so a misspelled name goes unnoticed there.
+- Text that isn't a pattern fails with `NotAPattern`. Of several refusals you get the earliest
+  pattern's or setting's, with chosen patterns before left-out ones.
+- A selection has each leaf that's at or under a chosen place, and not at or under a left-out one,
+  once and in leaf order. It serves any tree of its shape, with any type of leaf. Another shape fails
+  with a `Mismatch`, even outside the selection, and after that `put_into` fails with
+  `WrongLeafCount` for too few or too many values.
+- A setting is a tree that's stretched over each place that its pattern reaches. Where settings
+  overlap the later wins, but each must fit all of its places, or the call fails with a `Mismatch`.
 
 ## Your own types
 
@@ -92,6 +133,20 @@ For every tree and shape:
 - `unstack` returns the trees that were stacked. It asks for their count only if the shape has no
   leaves.
 - A map that `to` returns has as many entries as its tree, whatever the type of its keys.
+- `take_from` gives the leaves at a selection's positions, and `put_into` changes those leaves and
+  nothing else. Taking again gives the values that were put, and putting back what was taken gives
+  the very same tree.
+- Both fail with the first `Mismatch` for exactly the trees of another shape. Otherwise `put_into`
+  fails exactly when the number of values is wrong, and reports both numbers.
+
+These are proved given how a pattern's text is read, which children each step leads to, and which
+patterns are refused. Those three are only tested.
+
+- A selection that's made has the position of each leaf that's chosen and not left out, once and in
+  order, and no others.
+- `with_settings` fails exactly when a pattern is refused, or a setting doesn't fit one of its places.
+  Otherwise its tree has the shape, and each leaf has its value from the last setting that reaches
+  it, or else the default.
 
 The conversions are put together anew for each type, so these are proved for every value of the
 sample types in proved.stet, and not for your own types:
@@ -121,6 +176,8 @@ These are only tested, mostly on generated values or against the plain model in 
   ignoring the order of insertion where maps are inside lists.
 - Which trees `to` refuses for other types, and the paths in all of its refusals.
 - That other keys and cases keep their names in a tree, including keys with your own lines.
+- That a leaf's printed path, used as a pattern, chooses that leaf and no other.
+- Which refusal `select` and `with_settings` report, and a selection's `count` and `paths`.
 - That a leaf type without its line for `Nested` doesn't compile.
 - `paths`, `at`, printing, and the order of keys that are plain cases.
 - That a small tree is refused without first taking memory for a huge shape or count.
@@ -140,7 +197,14 @@ These are checked at run time:
   didn't. `around` panics if its shape would have more than 2^56 leaves.
 - Printing a tree, and building a refusal's path, take time that grows with the square of the depth.
   That's up to 0.2 s at 25,000 levels, and 5 s at 100,000.
-- `at` goes through a record's fields one by one, so keep thousands of names in a map.
+- `at` and patterns go through a record's fields one by one, so keep thousands of names in a map.
+- Making a selection or giving settings visits the whole shape once, and each pattern visits the
+  places that it reaches. Selecting from a million leaves takes about 0.1 s, even with 10,000
+  patterns that each name one cell.
+- `take_from` and `put_into` cost a `check` on top of taking apart or rebuilding. If a map wasn't
+  rebuilt from the selection's own shape, that compares its keys, in about 15 ms for 250,000.
+- A pattern can't tell apart two keys of one map that print alike, and reaches the first. That takes
+  a line for `AsKey` that removes or reorders the Scalars that a record wrote.
 - `to` doesn't compile for a type that holds an array of size 0, such as `[F64; 0]`. `Tree.of` takes
   one, and `to` can read it back as a List.
 - If a leaf type lacks its line for `Nested`, and has a part that doesn't convert, such as a float,

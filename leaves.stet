@@ -1,5 +1,5 @@
 // Separates a nested value into flat leaves and a reusable shape, stretches shallow trees over deep
-// ones, and swaps inner and outer levels.
+// ones, swaps inner and outer levels, and chooses leaves and gives settings by pattern.
 
 pub module
 
