@@ -1,5 +1,11 @@
 # Notes
 
+## Open question
+- In pattern order, which block gets a leaf that two chosen patterns reach? Read to the letter, the
+  ticket puts it in both. But then putting back could give one leaf two values, and taking again
+  wouldn't give the values that were put, which breaks rule 9. So the leaf is only in the block of
+  the first pattern that reaches it. Would you rather have such patterns refused?
+
 ## Rules that must always hold
 1. Taking a tree apart and rebuilding it gives an equal tree, empty containers included.
 2. Rebuilding uses every leaf that I give it, once and in order. Too few or too many are refused.
@@ -15,6 +21,7 @@
 9. Putting back changes the selected leaves and nothing else. Taking again gives the values that I
    put, and putting back what I took gives the tree that I had.
 10. A leaf's printed path, used as a pattern, chooses that leaf and no other.
+11. A selection's positions and paths, taking and putting back all use one and the same order.
 
 ## Other rules
 - The order of a record's fields is part of its shape, since its leaves come in that order.
@@ -58,6 +65,8 @@
   is refused with a `Mismatch` at the first of them. `[*]` can be taken from an empty container,
   which includes a case with no values, and steps that have no places to start from are accepted.
 - Leaving out wins over choosing. A left-out pattern is checked even if nothing is chosen.
+- In pattern order every chosen pattern has a block, even if it's listed twice or all its leaves are
+  left out or in earlier blocks. A selection in leaf order has one block, even if it's empty.
 - Taking and putting back check the tree's whole shape, and do so before counting the values.
 - Of settings that overlap, the later wins, but each has to fit all of its places. One that doesn't
   is refused at the first such place in leaf order.
