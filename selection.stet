@@ -1,13 +1,19 @@
 // Choosing some of a shape's leaves by pattern, taking them from a tree and putting them back.
 part of leaves
 
+// How a selection's leaves are split into blocks, each of which is in leaf order.
+pub type SelectionOrder =
+  | by_leaf     // They're all in one block.
+  | by_pattern  // Each chosen pattern has a block, in the order that they're listed.
+
 // Some of a shape's leaves. It serves every tree of that shape, whatever the type of its leaves.
 pub type Selection {
   shape: Shape,
   mask: Tree<Bool>,  // Stretched over the shape, this is true at each selected leaf.
-  pub readonly positions: List<Size>,  // Where those are in the list of all the leaves.
+  pub readonly positions: List<Size>,  // Where those are among all the leaves, block by block.
+  pub readonly block_sizes: List<Size>,
 }
-  claim @positions.strictly_sorted((a, b) => a < b)
+  claim @positions.all_distinct(position => position)
   claim every position in @positions { position < @shape.leaf_count }
 
 spec fn any_reaches(skeleton: Tree<()>, patterns: [Str], route: [Int]) -> Bool {
@@ -17,8 +23,12 @@ spec fn any_reaches(skeleton: Tree<()>, patterns: [Str], route: [Int]) -> Bool {
 }
 
 // Selects each leaf that's at or under a chosen place, and not at or under one that's left out.
-pub fn Shape.select(self, chosen: [Str], left_out: [Str] = []) -> Selection
-    fails NotAPattern | Mismatch {
+pub fn Shape.select(
+  self,
+  chosen: [Str],
+  left_out: [Str] = [],
+  order: SelectionOrder = :by_leaf,
+) -> Selection fails NotAPattern | Mismatch {
   claim if succeeds { identical(result.shape, self) }
   claim every route: [Int] {
     if succeeds and @skeleton.leaf_position(route) is some(position) {
@@ -43,7 +53,28 @@ pub fn Shape.select(self, chosen: [Str], left_out: [Str] = []) -> Selection
     leaving_out_wins(@skeleton, marks, chosen, left_out, route)
   }
 
-  Selection { shape: self, mask, positions: true_positions(flags.leaves()) }
+  positions = true_positions(flags.leaves())
+  match order {
+    :by_leaf => Selection { shape: self, mask, block_sizes: [positions.size], positions }
+    :by_pattern => {
+      blocks = @split_by_pattern(positions, chosen)
+      block_sizes: List<Size> = blocks.map(block => block.size)
+      Selection { shape: self, mask, block_sizes, positions: blocks.flatten() }
+    }
+  }
+}
+
+// Gives each position to the first pattern that reaches it. If a leaf were in two blocks, putting
+// back could give it two values, and one of them would be lost.
+fn Shape.split_by_pattern(self, positions: [Size], chosen: [Str]) -> List<List<Size>>
+    fails NotAPattern | Mismatch {
+  // The later setting wins, so the patterns are numbered from the last to the first.
+  numbered = List.filled_by(chosen.size, i => (chosen[i], Tree<Size>.leaf(i))).reversed()
+  block_numbers = @with_settings(chosen.size, numbered).leaves()
+
+  var blocks = List.filled(chosen.size, List<Size>())
+  for position in positions { blocks[block_numbers[position]].push(position) }
+  blocks
 }
 
 fn true_positions(flags: [Bool]) -> List<Size> {
@@ -61,8 +92,18 @@ fn true_positions(flags: [Bool]) -> List<Size> {
 
 pub fn Selection.count(self) -> Size { @positions.size }
 
-// The path of each selected leaf, in leaf order.
-pub fn Selection.paths(self) -> List<TreePath> { @shape.paths_where(@mask) }
+// The path of the leaf at each of the selection's positions.
+pub fn Selection.paths(self) -> List<TreePath> {
+  var in_leaf_order = @shape.paths_where(@mask)
+  if @block_sizes.size == 1 { return in_leaf_order }
+
+  // No position is repeated, so each path can be moved instead of copied.
+  ascending = @positions.sorted()
+  @positions.map(position => {
+    rank = ascending.partition_point(each => each < position)
+    replace(edit in_leaf_order[rank], TreePath {})
+  })
+}
 
 // Whether `values` are the tree's selected leaves.
 pub spec fn Selection.has_values<T: Owned + Copy>(self, tree: Tree<T>, values: [T]) -> Bool {
@@ -70,7 +111,7 @@ pub spec fn Selection.has_values<T: Owned + Copy>(self, tree: Tree<T>, values: [
     and every i, position in @positions { identical(tree.leaf_list().get(position), values[i]) }
 }
 
-// The tree's selected leaves, in leaf order. The whole tree must have the selection's shape.
+// The tree's leaves at the selection's positions. The whole tree must have the selection's shape.
 pub fn Selection.take_from<T: Owned + Copy>(self, tree: Tree<T>) -> List<T> fails Mismatch {
   claim succeeds == @shape.describes(tree)
   claim if fails mismatch { mismatch.is_first_between(@shape.skeleton, tree, :exact) }

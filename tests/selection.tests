@@ -1,12 +1,12 @@
-import leaves { Tree }
+import leaves { SelectionOrder, Tree }
 import ./model { Model, near_misses, record }
 import ./pattern_model {
   Picks, World, complaint, is_at_or_under, pattern_of, pattern_refusal, picked_steps,
   places_reached, pond, refused_patterns, some_steps, world,
 }
 
-fn world_complaint(chosen: [Str], left_out: [Str]) -> Text? {
-  complaint(() => { _ = world().shape().select(chosen, left_out) })
+fn world_complaint(chosen: [Str], left_out: [Str], order: SelectionOrder) -> Text? {
+  complaint(() => { _ = world().shape().select(chosen, left_out, order) })
 }
 
 test "each leaf is selected once, in leaf order" {
@@ -17,10 +17,11 @@ test "each leaf is selected once, in leaf order" {
 }
 
 test "the earliest pattern that's refused is reported, with chosen ones first" {
+  order = each(SelectionOrder.all)
   for (pattern, message) in refused_patterns {
     for (later, _) in refused_patterns {
-      expect world_complaint(["$", pattern, later], [later]) == message
-      expect world_complaint([], ["$", pattern, later]) == message
+      expect world_complaint(["$", pattern, later], [later], order) == message
+      expect world_complaint([], ["$", pattern, later], order) == message
     }
   }
 }
@@ -38,21 +39,43 @@ fn is_reached(sample: Model, patterns: [List<Text>], path: Str) -> Bool {
   patterns.any(steps => places_reached(sample, steps).any(place => is_at_or_under(path, place.0)))
 }
 
+// The paths in each block of a selection.
+fn model_blocks(
+  sample: Model,
+  chosen: [List<Text>],
+  left_out: [List<Text>],
+  order: SelectionOrder,
+) -> List<List<Text>> {
+  kept = sample.leaves().map(leaf => leaf.0).filter(path => not is_reached(sample, left_out, path))
+  match order {
+    :by_leaf => [kept.filter(path => is_reached(sample, chosen, path))]
+    :by_pattern => List.filled_by(
+      chosen.size,
+      i => kept.filter(
+        path => is_reached(sample, [chosen[i]], path) and not is_reached(sample, chosen[..i], path)
+      ),
+    )
+  }
+}
+
 fn expect_like_model(sample: Model, chosen: [List<Text>], left_out: [List<Text>]) {
   shape = sample.tree().shape()
+  paths = sample.leaves().map(leaf => leaf.0)
   (chosen_texts, left_out_texts) = (chosen.map(pattern_of), left_out.map(pattern_of))
   refused = (chosen + left_out).filter_map(steps => pattern_refusal(sample, steps)).first()
-  expect complaint(() => { _ = shape.select(chosen_texts, left_out_texts) }) == refused
-  if refused is not none { return }
 
-  paths = sample.leaves().map(leaf => leaf.0)
-  wanted = paths.filter(
-    path => is_reached(sample, chosen, path) and not is_reached(sample, left_out, path)
-  )
-  selection = shape.select(chosen_texts, left_out_texts)
-  expect selection.count() == wanted.size
-  expect selection.positions.map(position => paths[position]) == wanted
-  expect selection.paths().map(path => "{path}") == wanted
+  for order in SelectionOrder.all {
+    expect complaint(() => { _ = shape.select(chosen_texts, left_out_texts, order) }) == refused
+    if refused is not none { continue }
+
+    blocks = model_blocks(sample, chosen, left_out, order)
+    wanted = blocks.flatten()
+    selection = shape.select(chosen_texts, left_out_texts, order)
+    expect selection.count() == wanted.size
+    expect selection.block_sizes == blocks.map(block => block.size)
+    expect selection.positions.map(position => paths[position]) == wanted
+    expect selection.paths().map(path => "{path}") == wanted
+  }
 }
 
 test "selections agree with the model" (

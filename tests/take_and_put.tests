@@ -1,4 +1,4 @@
-import leaves { Mismatch, Selection, Tree }
+import leaves { Mismatch, Selection, SelectionOrder, Tree }
 import ./model { Edits, Model, record, refusal }
 import ./pattern_model {
   Picks, World, complaint, pattern_of, pattern_refusal, picked_steps, pond, world,
@@ -89,35 +89,57 @@ test "a selection serves a tree with another type of leaf" {
   expect masses.put_into(units, ["kg", "g"]).leaves() == ["m", "m", "kg", "m", "m", "g", "m", "m"]
 }
 
-fn picked_selection(sample: Model, patterns: [Picks]) -> Selection {
+fn picked_selection(sample: Model, patterns: [Picks], order: SelectionOrder) -> Selection {
   accepted = patterns
     .map(picks => picked_steps(sample, picks))
     .filter(steps => pattern_refusal(sample, steps) is none)
   texts = accepted.map(pattern_of)
-  sample.tree().shape().select(texts)
+  sample.tree().shape().select(texts, order: order)
 }
 
 test "putting back changes the selected paths and no others" (
   sample: Model,
   patterns: List<Picks>,
+  order: SelectionOrder,
 ) {
-  (tree, selection) = (sample.tree(), picked_selection(sample, patterns))
+  (tree, selection) = (sample.tree(), picked_selection(sample, patterns, order))
   expect selection.put_into(tree, selection.take_from(tree)) == tree
 
   values = selection.take_from(tree).map(value => ~value)
   changed = selection.put_into(tree, values)
   expect selection.take_from(changed) == values
   expect changed.shape() == tree.shape()
-  expect tree.shape().paths().filter(path => changed.at(path) != tree.at(path)) == selection.paths()
+
+  paths = tree.shape().paths()
+  expect paths.filter(path => changed.at(path) != tree.at(path))
+    == selection.paths().sorted_by(path => paths.find(path) else panic("it's a leaf's path"))
+}
+
+test "positions, paths, taking and putting back use the same order" (
+  sample: Model,
+  patterns: List<Picks>,
+  order: SelectionOrder,
+) {
+  selection = picked_selection(sample, patterns, order)
+  shape = sample.tree().shape()
+  numbered = shape.rebuild(List.filled_by(shape.leaf_count, position => Int(position)))
+  expect selection.take_from(numbered) == selection.positions
+
+  changed = selection.put_into(numbered, List.filled_by(selection.count(), i => -1 - i))
+  for i, path in selection.paths() {
+    expect numbered.at(path) == Tree<Int>.leaf(selection.positions[i])
+    expect changed.at(path) == Tree<Int>.leaf(-1 - i)
+  }
 }
 
 test "a tree is refused as `check` refuses it" (
   sample: Model,
   patterns: List<Picks>,
+  order: SelectionOrder,
   edits: Edits,
 ) {
   (tree, other) = (sample.tree(), sample.edited(edits).tree())
-  selection = picked_selection(sample, patterns)
+  selection = picked_selection(sample, patterns, order)
   message = refusal(() => tree.shape().check(other))
   expect complaint(() => { _ = selection.take_from(other) }) == message
   expect complaint(() => { _ = selection.put_into(other, selection.take_from(tree)) }) == message
