@@ -385,3 +385,41 @@ proof fn entries_decide<T: Owned + Copy>(a: Tree<T>, b: Tree<T>) {
 }
 
 proof fn keys_never_tie(a: MapKey, b: MapKey) { claim a < b or b < a or a == b }
+
+proof fn sizes_find_blocks(blocks: [List<Size>], sizes: [Size]) {
+  require sizes.size == blocks.size and every i, block in blocks { sizes[i] == block.size }
+
+  spec joined = blocks.flat_map(block => block)
+
+  claim sizes.sum() == joined.size
+  claim every i, block in blocks {
+    0 <= sizes[..i].sum() <= joined.size - sizes[i]
+      and joined[sizes[..i].sum()..sizes[..i].sum() + sizes[i]] == block
+  }
+
+  if blocks.size > 0 {
+    sizes_find_blocks(blocks[..blocks.size - 1], sizes[..sizes.size - 1])
+  }
+}
+
+proof fn blocks_share_nothing(blocks: [List<Size>], block_numbers: [Size]) {
+  require every block in blocks { block.strictly_sorted((a, b) => a < b) }
+  require every i, block in blocks {
+    every position in block { block_numbers.get(position) == i }
+  }
+
+  spec joined = blocks.flat_map(block => block)
+
+  claim joined.all_distinct(position => position)
+  claim every position in joined {
+    block_numbers.get(position) is some(i) and i < blocks.size and blocks[i].has(position)
+  }
+
+  claim every block in blocks {
+    every position in block { joined.has(position) }
+  }
+
+  if blocks.size > 0 {
+    blocks_share_nothing(blocks[..blocks.size - 1], block_numbers)
+  }
+}

@@ -107,3 +107,30 @@ proof fn leaving_out_wins(
     leaving_out_wins(skeleton, marks[..marks.size - 1], chosen[..chosen.size - 1], left_out, route)
   }
 }
+
+// `numbered` has the last few of the chosen patterns, backward, each with its number.
+proof fn first_pattern_wins(
+  skeleton: Tree<()>,
+  numbered: [(Str, Tree<Size>)],
+  chosen: [Str],
+  route: [Int],
+) {
+  require numbered.size <= chosen.size
+  require every i, (written, mark) in numbered {
+    identical(written, chosen[chosen.size - 1 - i])
+      and mark is :leaf(number)
+      and number == chosen.size - 1 - i
+  }
+
+  claim latest_value(skeleton, Size(chosen.size), numbered, route) is some(number)
+    and chosen.size - numbered.size <= number <= chosen.size
+    and (number == chosen.size
+      or (steps_of(chosen[number]) is some(steps) and is_reached(skeleton, steps, route)))
+    and every i in chosen.size - numbered.size..number {
+      not (steps_of(chosen[i]) is some(steps) and is_reached(skeleton, steps, route))
+    }
+
+  if numbered.size > 0 {
+    first_pattern_wins(skeleton, numbered[..numbered.size - 1], chosen, route)
+  }
+}

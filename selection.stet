@@ -15,6 +15,15 @@ pub type Selection {
 }
   claim @positions.all_distinct(position => position)
   claim every position in @positions { position < @shape.leaf_count }
+  claim @block_sizes.sum() == @positions.size
+
+// The positions in one block, as a caller finds them from the blocks' sizes.
+pub spec fn Selection.block(self, number: Int) -> [Size] {
+  require 0 <= number < @block_sizes.size
+
+  start = @block_sizes[..number].sum()
+  @positions[start..start + @block_sizes[number]]
+}
 
 spec fn any_reaches(skeleton: Tree<()>, patterns: [Str], route: [Int]) -> Bool {
   any written in patterns {
@@ -22,7 +31,15 @@ spec fn any_reaches(skeleton: Tree<()>, patterns: [Str], route: [Int]) -> Bool {
   }
 }
 
+spec fn is_first_to_reach(skeleton: Tree<()>, patterns: [Str], number: Int, route: [Int]) -> Bool {
+  0 <= number < patterns.size
+    and steps_of(patterns[number]) is some(steps)
+    and is_reached(skeleton, steps, route)
+    and not any_reaches(skeleton, patterns[..number], route)
+}
+
 // Selects each leaf that's at or under a chosen place, and not at or under one that's left out.
+// In pattern order, a leaf that several chosen patterns reach is only in the first one's block.
 pub fn Shape.select(
   self,
   chosen: [Str],
@@ -34,6 +51,25 @@ pub fn Shape.select(
     if succeeds and @skeleton.leaf_position(route) is some(position) {
       result.positions.has(position)
         == (any_reaches(@skeleton, chosen, route) and not any_reaches(@skeleton, left_out, route))
+    }
+  }
+
+  claim if succeeds and order is :by_leaf {
+    result.block_sizes == [result.count()] and result.positions.strictly_sorted((a, b) => a < b)
+  }
+
+  claim if succeeds and order is :by_pattern {
+    result.block_sizes.size == chosen.size
+      and every i in 0..chosen.size { result.block(i).strictly_sorted((a, b) => a < b) }
+  }
+
+  claim every route: [Int] {
+    if succeeds and order is :by_pattern and @skeleton.leaf_position(route) is some(position) {
+      every i in 0..chosen.size {
+        result.block(i).has(position)
+          == (is_first_to_reach(@skeleton, chosen, i, route)
+            and not any_reaches(@skeleton, left_out, route))
+      }
     }
   }
 
@@ -56,25 +92,82 @@ pub fn Shape.select(
   positions = true_positions(flags.leaves())
   match order {
     :by_leaf => Selection { shape: self, mask, block_sizes: [positions.size], positions }
-    :by_pattern => {
-      blocks = @split_by_pattern(positions, chosen)
-      block_sizes: List<Size> = blocks.map(block => block.size)
-      Selection { shape: self, mask, block_sizes, positions: blocks.flatten() }
-    }
+    :by_pattern => Selection.in_blocks(self, mask, positions, @block_numbers(chosen), chosen.size)
   }
 }
 
-// Gives each position to the first pattern that reaches it. If a leaf were in two blocks, putting
-// back could give it two values, and one of them would be lost.
-fn Shape.split_by_pattern(self, positions: [Size], chosen: [Str]) -> List<List<Size>>
-    fails NotAPattern | Mismatch {
-  // The later setting wins, so the patterns are numbered from the last to the first.
-  numbered = List.filled_by(chosen.size, i => (chosen[i], Tree<Size>.leaf(i))).reversed()
-  block_numbers = @with_settings(chosen.size, numbered).leaves()
+// For each leaf, the number of the first pattern that reaches it, or else `chosen.size`. If a leaf
+// were in two blocks, putting back could give it two values, and one of them would be lost.
+fn Shape.block_numbers(self, chosen: [Str]) -> List<Size> fails NotAPattern | Mismatch {
+  claim if succeeds { result.size == @leaf_count }
+  claim every route: [Int] {
+    if succeeds and @skeleton.leaf_position(route) is some(position) {
+      result.get(position) is some(number)
+        and (number < chosen.size) == any_reaches(@skeleton, chosen, route)
+        and every i in 0..chosen.size {
+          (number == i) == is_first_to_reach(@skeleton, chosen, i, route)
+        }
+    }
+  }
 
-  var blocks = List.filled(chosen.size, List<Size>())
-  for position in positions { blocks[block_numbers[position]].push(position) }
-  blocks
+  // The later setting wins, so the patterns go from the last to the first.
+  numbered = List.filled_by(chosen.size, i => (chosen[i], Tree<Size>.leaf(i))).reversed()
+  numbers = @with_settings(chosen.size, numbered)
+  proof same_shape_same_count(@skeleton, numbers)
+  prove every route: [Int] {
+    latest_value(@skeleton, chosen.size, numbered, route) is some(number)
+      and (number < chosen.size) == any_reaches(@skeleton, chosen, route)
+      and every i in 0..chosen.size {
+        (number == i) == is_first_to_reach(@skeleton, chosen, i, route)
+      }
+  } by {
+    first_pattern_wins(@skeleton, numbered, chosen, route)
+  }
+
+  numbers.leaves()
+}
+
+// Puts each position in the block whose number `block_numbers` has at that position.
+fn Selection.in_blocks(
+  shape: Shape,
+  mask: Tree<Bool>,
+  positions: [Size],
+  block_numbers: [Size],
+  block_count: Size,
+) -> Selection {
+  proved require positions.strictly_sorted((a, b) => a < b)
+  proved require every position in positions { position < shape.leaf_count }
+  proved require block_numbers.size == shape.leaf_count
+  claim identical(result.shape, shape) and result.block_sizes.size == block_count
+  claim every position: Size { result.positions.has(position) == positions.has(position) }
+  claim every i in 0..block_count { result.block(i).strictly_sorted((a, b) => a < b) }
+  claim every i in 0..block_count {
+    every position, number in block_numbers {
+      result.block(i).has(position) == (number == i and positions.has(position))
+    }
+  }
+
+  var blocks = List.filled(block_count, List<Size>())
+  for at, position in positions {
+    invariant blocks.size == block_count
+    invariant every block in blocks { block.strictly_sorted((a, b) => a < b) }
+    invariant every i, block in blocks {
+      every each in block { positions[..at].has(each) and block_numbers.get(each) == i }
+    }
+
+    invariant every each in positions[..at] {
+      block_numbers[each] < block_count and blocks[block_numbers[each]].has(each)
+    }
+
+    blocks[block_numbers[position]].push(position)
+  }
+
+  block_sizes: List<Size> = blocks.map(block => block.size)
+  proof sizes_find_blocks(blocks, block_sizes)
+  proof blocks_share_nothing(blocks, block_numbers)
+  selection = Selection { shape, mask, block_sizes, positions: blocks.flatten() }
+  prove every i, block in blocks { selection.block(i) == block }
+  selection
 }
 
 fn true_positions(flags: [Bool]) -> List<Size> {
