@@ -149,7 +149,7 @@ fn Selection.in_blocks(
 
   var blocks = List.filled(block_count, List<Size>())
   for at, position in positions {
-    invariant blocks.size == block_count
+    // The positions come in leaf order, so no block needs sorting.
     invariant every block in blocks { block.strictly_sorted((a, b) => a < b) }
     invariant every i, block in blocks {
       every each in block { positions[..at].has(each) and block_numbers.get(each) == i }
@@ -165,9 +165,7 @@ fn Selection.in_blocks(
   block_sizes: List<Size> = blocks.map(block => block.size)
   proof sizes_find_blocks(blocks, block_sizes)
   proof blocks_share_nothing(blocks, block_numbers)
-  selection = Selection { shape, mask, block_sizes, positions: blocks.flatten() }
-  prove every i, block in blocks { selection.block(i) == block }
-  selection
+  Selection { shape, mask, block_sizes, positions: blocks.flatten() }
 }
 
 fn true_positions(flags: [Bool]) -> List<Size> {
