@@ -47,8 +47,9 @@ demo/main.stet is a slightly larger program.
 | `tree.stretch_over(shape)` | Repeat each leaf over the branch that the shape has at its path. |
 | `shape.stack(trees)`, `shape.unstack(tree)` | Turn trees of this shape into one tree of lists, and back. |
 | `tree.transpose(outer, inner)` | Swap any two levels, as from a map of records to a record of maps. |
-| `shape.select(chosen, left_out)` | Make a `Selection` of leaves from patterns. `left_out` is optional. |
+| `shape.select(chosen, left_out, order)` | Make a `Selection` of leaves from patterns. `left_out` and `order` are optional. |
 | `selection.count()`, `.paths()`, `.positions` | Count its leaves, name them, or find them in the full flat list. |
+| `selection.block_sizes` | See how many leaves each chosen pattern has, in pattern order. |
 | `selection.take_from(tree)`, `.put_into(tree, values)` | Get its leaves as a flat list, or a tree with others in their places. |
 | `shape.with_settings(default, settings)` | Make a tree from a default and a list of `(pattern, setting)`. |
 | `Shape.list(n)`, `outer.around(inner)` | Make a shape without a tree. |
@@ -91,11 +92,37 @@ and any step may be `[*]`, for every child of a list, record, map or case.
 - Text that isn't a pattern fails with `NotAPattern`. Of several refusals you get the earliest
   pattern's or setting's, with chosen patterns before left-out ones.
 - A selection has each leaf that's at or under a chosen place, and not at or under a left-out one,
-  once and in leaf order. It serves any tree of its shape, with any type of leaf. Another shape fails
-  with a `Mismatch`, even outside the selection, and after that `put_into` fails with
-  `WrongLeafCount` for too few or too many values.
+  once. They're in leaf order unless you ask for pattern order. It serves any tree of its shape, with
+  any type of leaf. Another shape fails with a `Mismatch`, even outside the selection, and after that
+  `put_into` fails with `WrongLeafCount` for too few or too many values.
 - A setting is a tree that's stretched over each place that its pattern reaches. Where settings
   overlap the later wins, but each must fit all of its places, or the call fails with a `Mismatch`.
+
+### Pattern order
+
+Say that your integrator wants all the positions first, and then all the velocities. Ask for
+`order: :by_pattern`, in place of the default `:by_leaf`. This is from demo/integrator.stet:
+
+```stet
+state = shape.select(["$.bodies[*].position", "$.bodies[*].velocity"], order: :by_pattern)
+values = state.take_from(world)
+Console.print("{values} {state.block_sizes}")  // [1, 2, 6, 7, 3, 4, 8, 9] [4, 4]
+
+velocities_start = state.block_sizes[0]
+Console.print("{state.paths()[velocities_start]}")  // $.bodies[0].velocity[0]
+
+next = integrate(values[..velocities_start], values[velocities_start..])
+moved = state.put_into(world, next).to<World>()
+Console.print("{moved.bodies[1]}")  // Body { position: [10, 11.5], velocity: [8, 9], mass: 10 }
+```
+
+- The selection has a block for each chosen pattern, in the order that you listed them. A block has
+  the leaves that are at or under its pattern's places and aren't left out, in leaf order. It may be
+  empty.
+- A leaf that several chosen patterns reach is only in the first one's block, so that putting back
+  never has two values for it. So `["$.bodies[*].position", "$"]` is the positions, and then the rest.
+- `positions`, `paths()`, `take_from` and `put_into` all go through the blocks one after another.
+- `block_sizes` adds up to `count()`. A selection in leaf order has just one block.
 
 ## Your own types
 
@@ -133,17 +160,20 @@ For every tree and shape:
 - `unstack` returns the trees that were stacked. It asks for their count only if the shape has no
   leaves.
 - A map that `to` returns has as many entries as its tree, whatever the type of its keys.
-- `take_from` gives the leaves at a selection's positions, and `put_into` changes those leaves and
-  nothing else. Taking again gives the values that were put, and putting back what was taken gives
-  the very same tree.
+- A selection never has a position twice, and its blocks' sizes add up to the number of positions.
+- `take_from` gives the leaves at a selection's positions, in that order, and `put_into` changes
+  those leaves, in the same order, and nothing else. Taking again gives the values that were put, and
+  putting back what was taken gives the very same tree.
 - Both fail with the first `Mismatch` for exactly the trees of another shape. Otherwise `put_into`
   fails exactly when the number of values is wrong, and reports both numbers.
 
 These are proved given how a pattern's text is read, which children each step leads to, and which
 patterns are refused. Those three are only tested.
 
-- A selection that's made has the position of each leaf that's chosen and not left out, once and in
-  order, and no others.
+- A selection that's made has the position of each leaf that's chosen and not left out, and no
+  others. Unless you ask for pattern order, they're one block, in leaf order.
+- In pattern order it has a block for each chosen pattern. That has just the selected leaves which
+  this pattern is the first to reach, in leaf order.
 - `with_settings` fails exactly when a pattern is refused, or a setting doesn't fit one of its places.
   Otherwise its tree has the shape, and each leaf has its value from the last setting that reaches
   it, or else the default.
@@ -177,7 +207,8 @@ These are only tested, mostly on generated values or against the plain model in 
 - Which trees `to` refuses for other types, and the paths in all of its refusals.
 - That other keys and cases keep their names in a tree, including keys with your own lines.
 - That a leaf's printed path, used as a pattern, chooses that leaf and no other.
-- Which refusal `select` and `with_settings` report, and a selection's `count` and `paths`.
+- Which refusal `select` and `with_settings` report, and that it's the same in either order.
+- A selection's `count` and `paths`, and that its paths are in the order of its positions.
 - That a leaf type without its line for `Nested` doesn't compile.
 - `paths`, `at`, printing, and the order of keys that are plain cases.
 - That a small tree is refused without first taking memory for a huge shape or count.
@@ -200,9 +231,10 @@ These are checked at run time:
 - `at` and patterns go through a record's fields one by one, so keep thousands of names in a map.
 - Making a selection or giving settings visits the whole shape once, and each pattern visits the
   places that it reaches. Selecting from a million leaves takes about 0.1 s, even with 10,000
-  patterns that each name one cell.
-- `take_from` and `put_into` cost a `check` on top of taking apart or rebuilding. If a map wasn't
-  rebuilt from the selection's own shape, that compares its keys, in about 15 ms for 250,000.
+  patterns that each name one cell. Pattern order does all that twice, and takes about 0.25 s.
+- `take_from` and `put_into` cost a `check` on top of taking apart or rebuilding, in either order. If
+  a map wasn't rebuilt from the selection's own shape, that compares its keys, in about 15 ms for
+  250,000.
 - A pattern can't tell apart two keys of one map that print alike, and reaches the first. That takes
   a line for `AsKey` that removes or reorders the Scalars that a record wrote.
 - `to` doesn't compile for a type that holds an array of size 0, such as `[F64; 0]`. `Tree.of` takes
