@@ -145,12 +145,13 @@ cases, or tuples and records of those. `to` checks your types' `where` rules.
 For every tree and shape:
 
 - Taking a tree apart and rebuilding it gives the very same tree, empty containers and NaNs included.
+  (A tree that holds a NaN still isn't `==` to anything, even itself.)
 - `rebuild` fails exactly when the number of leaves is wrong, and reports both numbers. Otherwise its
   tree has that shape, and those leaves in order.
 - A tree that's built by hand holds what you gave it. `Tree.record` fails exactly when a field's name
   is repeated.
-- Every map in a tree has its keys in ascending order. `Tree.map` and `Tree.of` give the same tree
-  for maps with the same entries, however those were inserted, and whatever the type of their keys.
+- Every map in a tree has its keys in ascending order. `Tree.map` gives the same tree for maps with
+  the same entries, however those were inserted, and whatever the type of their keys.
 - `check`, `check_shape`, `stretch_over`, `transpose`, `stack` and `unstack` fail with a `Mismatch`
   for exactly the trees that don't fit. It has the first path in leaf order where they disagree, and
   what was expected and found there.
@@ -164,26 +165,26 @@ For every tree and shape:
 - `take_from` gives the leaves at a selection's positions, in that order, and `put_into` changes
   those leaves, in the same order, and nothing else. Taking again gives the values that were put, and
   putting back what was taken gives the very same tree.
-- Both fail with the first `Mismatch` for exactly the trees of another shape. Otherwise `put_into`
-  fails exactly when the number of values is wrong, and reports both numbers.
+- `take_from` and `put_into` fail with the first `Mismatch` for exactly the trees of another shape.
+  Otherwise `put_into` fails exactly when the number of values is wrong, and reports both numbers.
 
-These are proved given how a pattern's text is read, which children each step leads to, and which
-patterns are refused. Those three are only tested.
+Reading a pattern, finding the places that it reaches and deciding whether to refuse it are only
+tested. If those are right, then these are proved:
 
-- A selection that's made has the position of each leaf that's chosen and not left out, and no
-  others. Unless you ask for pattern order, they're one block, in leaf order.
-- In pattern order it has a block for each chosen pattern. That has just the selected leaves which
-  this pattern is the first to reach, in leaf order.
+- If `select` succeeds, its selection has each leaf that's chosen and not left out, and no others.
+  Unless you ask for pattern order, they're one block, in leaf order.
+- In pattern order there's a block for each chosen pattern. Each selected leaf is in the block of the
+  first pattern that reaches it, and each block is in leaf order.
 - `with_settings` fails exactly when a pattern is refused, or a setting doesn't fit one of its places.
   Otherwise its tree has the shape, and each leaf has its value from the last setting that reaches
   it, or else the default.
 
-The conversions are put together anew for each type, so these are proved for every value of the
+`Tree.of` and `to` are put together anew for each type. So these are proved for every value of the
 sample types in proved.stet, and not for your own types:
 
-- A Bool, a text or an integer of each width comes back from being a leaf, a fixed value or a key,
-  and such keys are ordered as their values are. One record reads back from its key, and one tuple's
-  and one record's keys are ordered part by part.
+- A Bool, a text or an integer of any width comes back unchanged, whether it's a leaf, a key or a
+  fixed value (one that's kept in the shape). Such keys are ordered as their values are.
+- A record that's used as a key comes back unchanged. Tuple and record keys are ordered part by part.
 - A key `{ row, col }` reads as another record with those fields. It never equals, or reads as, a
   `{ col, row }` or a pair of Ints.
 - `to` reads `spring(k, rest)` as another type's `spring(k, rest)`, and refuses it as
@@ -192,22 +193,26 @@ sample types in proved.stet, and not for your own types:
   array, a refined type, a record with a `where`, an optional and a variant.
 - For one record with a `where`, `to` never panics, and accepts exactly the trees that have its
   fields and keep its rule. For one map of lists of records, it never panics either.
-- The order of insertion is ignored at both levels of a map of maps.
+- `Tree.of` ignores the order in which keys were inserted, at both levels of a map of maps.
 
 Where the proofs stop:
 
-- Apart from those two uses of `to`, they cover the calls that return or fail, and don't rule out a
-  panic or running out of memory.
-- Generic code is mostly checked for leaves of F64, and for Int in `Tree.record` and `list_of_leaves`.
+- They don't rule out a panic, apart from those two uses of `to`, and say nothing of time or memory.
+- Calls that take any type of leaf are proved for a sample type. That's mostly F64, but an integer
+  for `stretch_over`, `with_settings`, `Tree.record` and `list_of_leaves`.
 
 These are only tested, mostly on generated values or against the plain model in tests/model.tests:
 
-- Converting other types, such as tuples, recursive types, Boxes and leaves of your own type, and
-  ignoring the order of insertion where maps are inside lists.
+- Converting other types, such as tuples, recursive types, Boxes and leaves of your own type.
+- That `Tree.of` ignores the order of insertion in other maps, such as those inside lists.
+- That `Tree.of` keeps your items and fields in their order, and under their own names. The proofs
+  mostly say just that `to` undoes it.
 - Which trees `to` refuses for other types, and the paths in all of its refusals.
 - That other keys and cases keep their names in a tree, including keys with your own lines.
+- That a path, even in a `Mismatch`, calls a case's value by the right name.
 - That a leaf's printed path, used as a pattern, chooses that leaf and no other.
-- Which refusal `select` and `with_settings` report, and that it's the same in either order.
+- That `select` accepts every good pattern.
+- Which refusal `select` and `with_settings` report, and that pattern order doesn't change it.
 - A selection's `count` and `paths`, and that its paths are in the order of its positions.
 - That a leaf type without its line for `Nested` doesn't compile.
 - `paths`, `at`, printing, and the order of keys that are plain cases.
@@ -219,8 +224,10 @@ These are checked at run time:
 - `to` writes each key and fixed value again, and refuses one that comes out differently. That
   keeps two spellings of a key, such as "7" and "007", from becoming one entry.
 - `Tree.map` and `Tree.of` panic if two of a map's keys are written alike, as they can be if your own
-  line for `Discrete` or `AsKey` loses something. `Tree.of` also panics if a `Discrete` leaf
-  doesn't read back from its Scalar.
+  line for `Discrete` or `AsKey` loses something.
+- `Tree.of` panics if your `from_scalar` returns none for a `Discrete` leaf's own Scalar. Nothing
+  checks that it returns the same value, so a line that loses something, such as capital letters,
+  changes your leaves and fixed values without warning.
 
 ## Limits
 
