@@ -114,6 +114,12 @@ test "a container that doesn't fit is named before its contents" {
     == "at $: expected a map without the key 256, but found a map with 2 keys"
 }
 
+test "an array of lists is refused for an item, or first for its size" {
+  tree = Tree.list([Tree.list_of_leaves([1.0]), :leaf(2.0), :leaf(3.0)])
+  expect complaint<[List<F64>; 3]>(tree) == "at $[1]: expected a list, but found a leaf"
+  expect complaint<[List<F64>; 2]>(tree) == "at $: expected a list of 2, but found a list of 3"
+}
+
 // If `to` took any other tree, it would have dropped or made up some of it.
 fn expect_only_own_trees<V: Nested<Int>>() {
   var accepted = 0
