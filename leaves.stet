@@ -3,7 +3,7 @@
 
 pub module
 
-part keys, tree, shape, paths, mismatch, stretch, levels, stack, nested, laws
+part keys, tree, shape, paths, mismatch, stretch, levels, stack, nested, weights, laws
 part patterns, places, settings, selection, routes
 
 import json

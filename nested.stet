@@ -38,6 +38,9 @@ pub trait Nested<T: Leaf>: Owned + NamedType reads, builds {
   to_tree(self) -> Tree<T> uses nothing
   from_tree(tree: Tree<T>) -> Self fails Mismatch uses nothing
 
+  // Whether its values are known to all cost the same to copy.
+  internal const has_one_weight: Bool = false
+
   else "A leaf type T needs `T is Nested<T>`, and a type with hidden parts needs a Nested line too."
 }
 
@@ -50,16 +53,19 @@ pub F64 is Leaf
 pub F32 is Leaf
 
 pub F64 is Nested<F64> {
+  has_one_weight = true
   fn to_tree(self) -> Tree<F64> { :leaf(self) }
   fn from_tree(tree: Tree<F64>) -> F64 { tree.leaf_value() }
 }
 
 pub F32 is Nested<F32> {
+  has_one_weight = true
   fn to_tree(self) -> Tree<F32> { :leaf(self) }
   fn from_tree(tree: Tree<F32>) -> F32 { tree.leaf_value() }
 }
 
 pub Tree<T: Leaf> is Nested<T> {
+  has_one_weight = true
   fn to_tree(self) -> Tree<T> { self }
   fn from_tree(tree: Tree<T>) -> Self { tree }
 }
@@ -90,13 +96,25 @@ fn at_least_one(size: Size) -> Size fails Refused {
   size
 }
 
-pub Array<V: Nested<T> + Copy, n> is Nested {
+pub Array<V: Nested<T> + Copy, n> is Nested<any Weighed> {
+  has_one_weight = V.has_one_weight
   fn to_tree(self) -> Tree<T> { Tree.list(@map(item => item.to_tree())) }
 
   fn from_tree(tree: Tree<T>) -> Self {
     tree.check_node(:list(size_to_build<V, n>))
-    var items = [child_to<T, V>(tree, 0); n]
-    for at in 1..n { items[at] = child_to<T, V>(tree, at) }
+
+    // The array starts as copies of one item, so that has to be a light one.
+    light = if V.has_one_weight { 0 } else { find_light(tree.children()) }
+    filler = child_to<T, V>(tree, light) catch mismatch {
+      for earlier in 0..light { _ = child_to<T, V>(tree, earlier) }  // Theirs would come first.
+      fail mismatch
+    }
+
+    var items = [filler; n]
+    for at in 0..n {
+      if at != light { items[at] = child_to<T, V>(tree, at) }
+    }
+
     items
   }
 }

@@ -65,3 +65,9 @@ test "a pattern or a setting is refused for a huge shape, even after one that's 
   expect complaint(() => { _ = huge.with_settings(0, settings) })
     == "at $[1][0]: expected a list of 2, but found a list of 0"
 }
+
+test "an array of huge trees is converted without going through them" {
+  var tree = Tree.leaf(1.0)
+  for _ in 0..depth { tree = Tree.list([tree, tree]) }
+  expect tree.to<[[Tree<F64>; 2]; 2]>()[1][1].node() == :list(2)
+}

@@ -1,5 +1,5 @@
 // A call mustn't pay for one large part many times over, wherever that is and whatever it holds.
-import leaves { Leaf, Nested, Tree }
+import leaves { Leaf, Nested, Tree, Weighed }
 import tasks
 
 // Each large part takes 200 kB or more. So there's room for a few copies, but not for 256.
@@ -9,7 +9,7 @@ fn expect_back<T: Leaf, V: Nested<T> + Equal>(value: V) {
   expect tasks.isolated(limits, () => Tree<T>.of(value).to<V>() == value)
 }
 
-fn expect_paid_once<T: Leaf, V: Nested<T> + Equal + Copy>(small: V, large: V, at: Size) {
+fn expect_paid_once<T: Leaf + Weighed, V: Nested<T> + Equal + Copy>(small: V, large: V, at: Size) {
   var row = [small; 256], grid = [[small; 16]; 16]
   row[at] = large
   grid[at / 16][at % 16] = large
@@ -20,27 +20,41 @@ fn expect_paid_once<T: Leaf, V: Nested<T> + Equal + Copy>(small: V, large: V, at
   expect_back<T, Map<Int, V>>(Map.of_pairs(List.filled_by(256, i => (i, row[i]))))
 }
 
-// This is one leaf, so a tree can't tell how large it is.
-data Spectrum { bins: List<F64> }
-Spectrum is Leaf
+// This is one leaf, however much it holds.
+data Sample<V: Owned + Copy> { held: V }
+Sample<V> is Leaf
 
-Spectrum is Nested<Spectrum> {
-  fn to_tree(self) -> Tree<Spectrum> { :leaf(self) }
-  fn from_tree(tree: Tree<Spectrum>) -> Spectrum { tree.leaf_value() }
+Sample<V> is Nested<Sample<V>> {
+  fn to_tree(self) -> Tree<Self> { :leaf(self) }
+  fn from_tree(tree: Tree<Self>) -> Self { tree.leaf_value() }
 }
 
-type LargePart = list | optional | text_leaf | fixed_text | key | own_leaf
+fn expect_leaf_paid_once<V: Owned + Copy + Equal + Weighed>(small: V, large: V, at: Size) {
+  expect_paid_once<Sample<V>, Sample<V>>(Sample { held: small }, Sample { held: large }, at)
+}
+
+type Spectrum { bins: List<F64> }
+Spectrum is Weighed { may read }
+
+const places: [Size; 5] = [0, 1, 16, 128, 255]
 
 test "converting back pays for a large item once" {
-  at: Size = each(0, 1, 16, 128, 255)
+  at = each(places)
   (numbers, text) = (List.filled(25_000, 1.0), "x".repeat(200_000))
-  match each(LargePart.all) {
-    :list => expect_paid_once<F64, List<F64>>([], numbers, at)
-    :optional => expect_paid_once<F64, Box<List<F64>>?>(none, Box.of(numbers), at)
-    :text_leaf => expect_paid_once<Text, Text>("", text, at)
-    :fixed_text => expect_paid_once<F64, Text>("", text, at)
-    :key => expect_paid_once<F64, Map<Text, F64>>(Map(), Map.of_pairs([(text, 1.0)]), at)
-    :own_leaf =>
-      expect_paid_once<Spectrum, Spectrum>(Spectrum { bins: [] }, Spectrum { bins: numbers }, at)
-  }
+  expect_paid_once<F64, List<F64>>([], numbers, at)
+  expect_paid_once<F64, List<F64>>(numbers[..100], numbers, at)
+  expect_paid_once<F64, Box<List<F64>>?>(none, Box.of(numbers), at)
+  expect_paid_once<Text, Text>("", text, at)
+  expect_paid_once<F64, Text>("", text, at)
+  expect_paid_once<F64, Map<Text, F64>>(Map(), Map.of_pairs([(text, 1.0)]), at)
+}
+
+test "converting back pays for a large leaf of a program's own type once" {
+  at = each(places)
+  (numbers, text) = (List.filled(25_000, 1.0), "x".repeat(200_000))
+  expect_leaf_paid_once<List<F64>>([], numbers, at)
+  expect_leaf_paid_once<[Box<Text>?; 1]>([none], [Box.of(text)], at)
+  expect_leaf_paid_once<Set<Text>>(Set(), Set.of([text]), at)
+  expect_leaf_paid_once<Map<Int, Text>>(Map(), Map.of_pairs([(0, text)]), at)
+  expect_leaf_paid_once(Spectrum { bins: [] }, Spectrum { bins: numbers }, at)
 }

@@ -120,6 +120,12 @@ test "an array of lists is refused for an item, or first for its size" {
   expect complaint<[List<F64>; 2]>(tree) == "at $: expected a list of 2, but found a list of 3"
 }
 
+test "the first item that doesn't fit is named, even if a later one is lighter" {
+  heavy = Tree.list(List.filled(1000, Tree<F64>.list([])))
+  expect complaint<[List<F64>; 2]>(Tree.list([heavy, :leaf(1.0)]))
+    == "at $[0][0]: expected a leaf, but found a list of 0"
+}
+
 // If `to` took any other tree, it would have dropped or made up some of it.
 fn expect_only_own_trees<V: Nested<Int>>() {
   var accepted = 0
