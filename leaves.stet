@@ -3,9 +3,9 @@
 
 pub module
 
-part keys, tree, shape, paths, mismatch, stretch, levels, stack, nested, weights, laws
+part keys, tree, shape, paths, mismatch, stretch, levels, stack, nested, heap, weights, laws
 part patterns, places, settings, selection, routes
 
 import json
 import scan { Scanner }
-import type_parts { Array, Nothing, Refused, Unmet }
+import type_parts { Array, Each, Nothing, Refused, Unmet }

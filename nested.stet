@@ -38,6 +38,14 @@ pub trait Nested<T: Leaf>: Owned + NamedType reads, builds {
   to_tree(self) -> Tree<T> uses nothing
   from_tree(tree: Tree<T>) -> Self fails Mismatch uses nothing
 
+  // Like `from_tree`, but the caller needs no stack for the value. See heap.stet.
+  internal push_from_tree(tree: Tree<T>, edit values: List<Self>) fails Mismatch uses nothing {
+    values.push(Self.from_tree(tree))
+  }
+
+  // Roughly how many numbers and pointers one of its values puts on the stack.
+  internal stack_size() -> Int uses nothing { 1 }
+
   // Whether its values are known to all cost the same to copy.
   internal const has_one_weight: Bool = false
 
@@ -78,7 +86,14 @@ pub List<V: Nested<T>> is Nested {
     size = tree.list_items().size
     var items = List<V>()
     items.reserve_exact(size)
-    for at in 0..size { items.push(child_to<T, V>(tree, at)) }
+    for at in 0..size {
+      if is_bulky<T, V> {
+        push_child(tree, at, edit items)
+      } else {
+        items.push(child_to<T, V>(tree, at))
+      }
+    }
+
     items
   }
 }
@@ -98,6 +113,7 @@ fn at_least_one(size: Size) -> Size fails Refused {
 
 pub Array<V: Nested<T> + Copy, n> is Nested<any Weighed> {
   has_one_weight = V.has_one_weight
+  fn stack_size() -> Int { n * V.stack_size() }
   fn to_tree(self) -> Tree<T> { Tree.list(@map(item => item.to_tree())) }
 
   fn from_tree(tree: Tree<T>) -> Self {
@@ -215,6 +231,17 @@ every Discrete is Nested {
 }
 
 every variant of Nested<T> is Nested {
+  fn stack_size() -> Int {
+    if Self.facts.nests { return 1 }
+
+    var size = 1
+    for case in Self {
+      for _value<F> in case { size += F.stack_size() }
+    }
+
+    size
+  }
+
   fn case_node(index: Size) -> Node {
     for case in Self {
       if case.index == index {
@@ -258,6 +285,12 @@ every variant of Nested<T> is Nested {
 
 // A tuple is a list.
 every record of Nested<T> is Nested {
+  fn stack_size() -> Int {
+    var size = 0
+    for _field<F> in Self { size += F.stack_size() }
+    size
+  }
+
   fn own_node() -> Node {
     if Self.facts.is_tuple { return :list(Self.facts.size) }
 
@@ -279,13 +312,36 @@ every record of Nested<T> is Nested {
     _ = not_the_leaf<T, Self>
     tree.check_node(own_node())
     Self { for field<F> => child_to<T, F>(tree, field.index) } catch Unmet(_) {
-      fail tree.mismatch(:described("a valid {Self.facts.name}"))
+      fail tree.not_valid(Self.facts.name)
+    }
+  }
+
+  fn push_from_tree(tree: Tree<T>, edit values: List<Self>) {
+    if Self.facts.nests and is_bulky<T, Self> {
+      _ = not_the_leaf<T, Self>
+      tree.check_node(own_node())
+      fields = Each<Self, List> { for field<F> => child_on_heap<T, F>(tree, field.index) }
+      push_built(tree, fields, edit values)
+    } else {
+      values.push(Self.from_tree(tree))
+    }
+  }
+
+  fn push_built(tree: Tree<T>, take fields: Each<Self, List>, edit values: List<Self>)
+      fails Mismatch {
+    values.push(Self { for field => fields[field].remove(0) }) catch Unmet(_) {
+      fail tree.not_valid(Self.facts.name)
     }
   }
 }
 
 // A refined or distinct type, a Box or a Frozen adds no level.
 every wrapper of Nested<T> is Nested {
+  fn stack_size() -> Int {
+    for _inner<F> in Self { return F.stack_size() }
+    never
+  }
+
   fn to_tree(self) -> Tree<T> {
     _ = not_the_leaf<T, Self>
     for inner in Self { return self[inner].to_tree() }
@@ -294,11 +350,33 @@ every wrapper of Nested<T> is Nested {
 
   fn from_tree(tree: Tree<T>) -> Self {
     _ = not_the_leaf<T, Self>
-    Self { for _inner<F> => F.from_tree(tree) } catch Unmet(_) {
-      fail tree.mismatch(:described("a valid {Self.facts.name}"))
+    if Self.facts.nests and is_bulky<T, Self> {
+      on_heap<T, Self>(tree).remove(0)
+    } else {
+      Self { for _inner<F> => F.from_tree(tree) } catch Unmet(_) {
+        fail tree.not_valid(Self.facts.name)
+      }
+    }
+  }
+
+  fn push_from_tree(tree: Tree<T>, edit values: List<Self>) {
+    if Self.facts.nests and is_bulky<T, Self> {
+      _ = not_the_leaf<T, Self>
+      push_built(tree, Each<Self, List> { for _inner<F> => on_heap<T, F>(tree) }, edit values)
+    } else {
+      values.push(Self.from_tree(tree))
+    }
+  }
+
+  fn push_built(tree: Tree<T>, take held: Each<Self, List>, edit values: List<Self>)
+      fails Mismatch {
+    values.push(Self { for inner => held[inner].remove(0) }) catch Unmet(_) {
+      fail tree.not_valid(Self.facts.name)
     }
   }
 }
+
+fn Tree.not_valid(self, type_name: Str) -> Mismatch { @mismatch(:described("a valid {type_name}")) }
 
 fn child_to<T: Leaf, V: Nested<T>>(tree: Tree<T>, position: Size) -> V fails Mismatch {
   V.from_tree(tree.children()[position]) catch mismatch {

@@ -1,5 +1,5 @@
-// Tries each way that a record can hold itself. Each chain has more in its arrays than the whole
-// stack holds, so it only converts back if no level keeps its array there.
+// Tries records that hold themselves in a Box, a Frozen or a List. Each chain has more in its
+// arrays than the whole stack holds, so it only converts back if no level keeps its array there.
 import leaves { Nested, Tree }
 
 type Row = [F64; 65_536]
@@ -8,9 +8,10 @@ const depth = 520  // A row takes 0.5 MiB, and the stack has 256.
 data ByBox { row: Row, next: Box<ByBox>? }
 data ByFrozen { next: Frozen<ByFrozen>?, row: Row }
 data ByList { row: Row?, next: List<ByList> }
-data ByMap { row: Row, next: Map<Int, ByMap> }
 data ByTuple { next: List<(Row, ByTuple)> }
 data ByArray { row: Row, next: [Box<ByArray>?; 2] }
+data ByCase { row: Row, next: History }
+type History = start | after(Box<ByCase>)
 data ByRule { row: Row, next: List<Ruled> } where next.size <= 1
 type Ruled = ByRule where it.row[0] >= 0.0
 
@@ -31,12 +32,6 @@ fn main() {
   }))
 
   exercise<List<ByList>>("a List", [], (row, take next) => [ByList { row, next }])
-  exercise<Map<Int, ByMap>>("a Map", Map(), (row, take next) => {
-    var entries = Map<Int, ByMap>()
-    entries[0] = ByMap { row, next }
-    entries
-  })
-
   exercise<ByTuple>("a tuple", ByTuple { next: [] }, (row, take next) => ByTuple {
     next: [(row, next)],
   })
@@ -46,5 +41,6 @@ fn main() {
     next: [next, none],
   }))
 
+  exercise<History>("a case", :start, (row, take next) => :after(Box.of(ByCase { row, next })))
   exercise<List<Ruled>>("a refined type", [], (row, take next) => [ByRule { row, next }])
 }

@@ -173,6 +173,32 @@ test "new leaves that break a record's own rule are refused" {
     == "at $[1]: expected a valid Span, but found a record (low, high)"
 }
 
+// A recursive type is read in another way if its arrays are large.
+data Level<n> { row: [F64; n], mass: F64, below: List<Box<Steep<n>>> } where mass > 0.0
+type Steep<n> = Level<n> where it.mass < 9.0
+
+fn expect_levels_read<n>() {
+  bottom = Level<n> { row: [1.0; n], mass: 2.0, below: [] }
+  top: List<Level<n>> = [Level { row: [3.0; n], mass: 4.0, below: [Box.of(bottom); 2] }]
+  (numbers, shape) = Tree<F64>.of(top).flatten()
+  expect shape.rebuild(numbers).to<List<Level<n>>>() == top
+
+  most = numbers[..numbers.size - 1]
+  expect complaint<List<Level<n>>>(shape.rebuild(most + [0.0]))
+    == "at $[0].below[1]: expected a valid Level, but found a record (row, mass, below)"
+  expect complaint<List<Level<n>>>(shape.rebuild(most + [9.0]))
+    == "at $[0].below[1]: expected a valid Steep, but found a record (row, mass, below)"
+  expect complaint<List<Level<n>>>(shape.stack<F64>([]))
+    == "at $[0].row[0]: expected a leaf, but found a list of 0"
+  expect complaint<List<Level<n>>>(Tree.list_of_leaves([1.0]))
+    == "at $[0]: expected a record (row, mass, below), but found a leaf"
+}
+
+test "a recursive type is read and refused alike, whatever the size of its arrays" {
+  expect_levels_read<2>()
+  expect_levels_read<1000>()
+}
+
 data Vacuum {}
 data Hollow { items: List<F64>, entries: Map<Text, F64>, vacuum: Vacuum, unit: (), absent: F64? }
 
