@@ -56,6 +56,16 @@ test "only lists of one size are unstacked" {
     == "at $.x[0]: expected a leaf, but found a list of 2"
 }
 
+data Run<V> { mesh: [Int; 3], energy: V }
+
+test "a branch with no leaves is checked before it's unstacked" {
+  shape = Tree<F64>.of(Run { mesh: [0, 1, 2], energy: 0.0 }).shape()
+  stacked = Tree<F64>.of(Run { mesh: [0, 1, 7], energy: [1.0, 2.0] })
+  expect refusal(() => {
+    _ = shape.unstack(stacked) catch UnknownCount(_) { panic("it has leaves") }
+  }) == "at $.mesh[2]: expected the fixed value 2, but found the fixed value 7"
+}
+
 test "a wrong count is refused, even one that's too large for memory" {
   two = Tree.list_of_leaves([1, 2])
   count: Size = each(1 << 40, 1 << 56)
