@@ -1,6 +1,7 @@
 // A call mustn't pay for one large part many times over, wherever that is and whatever it holds.
-import leaves { Leaf, Nested, Tree, Weighed }
+import leaves { Leaf, Nested, Shape, Tree, Weighed }
 import tasks
+import ./model { Model }
 
 // Each large part takes 200 kB or more. So there's room for a few copies, but not for 256.
 const limits = tasks.Limits { memory: 8 << 20 }
@@ -57,4 +58,33 @@ test "converting back pays for a large leaf of a program's own type once" {
   expect_leaf_paid_once<Set<Text>>(Set(), Set.of([text]), at)
   expect_leaf_paid_once<Map<Int, Text>>(Map(), Map.of_pairs([(0, text)]), at)
   expect_leaf_paid_once(Spectrum { bins: [] }, Spectrum { bins: numbers }, at)
+}
+
+type Leafless = fixed_values | empty_lists | cases | nested
+
+fn Leafless.branch(self) -> Model {
+  item: Model = match self {
+    :fixed_values => :fixed(1)
+    :empty_lists => :list([])
+    :cases => :case(:on, :unnamed, [])
+    :nested => :map(Map.of_pairs([(0, Model.fixed(1))]))
+  }
+
+  :list(List.filled(1000, item))
+}
+
+test "swapping levels pays for a branch with no leaves once" (
+  sample: Model,
+  route: List<u8>,
+  leafless: Leafless,
+) {
+  model = sample.with_part(route, leafless.branch())
+  stacked = model.graft(value => :list(List.filled(256, Model.leaf(value)))).tree()
+  tree = model.tree()
+  shape = tree.shape()
+  expect tasks.isolated(limits, () => shape.unstack(stacked, 256)[255] == tree)
+  expect tasks.isolated(
+    limits,
+    () => stacked.transpose(shape, Shape.list(256)).children()[0] == tree,
+  )
 }
