@@ -86,12 +86,10 @@ pub List<V: Nested<T>> is Nested {
     size = tree.list_items().size
     var items = List<V>()
     items.reserve_exact(size)
-    for at in 0..size {
-      if is_bulky<T, V> {
-        push_child(tree, at, edit items)
-      } else {
-        items.push(child_to<T, V>(tree, at))
-      }
+    if is_bulky<T, V> {
+      for at in 0..size { push_child(tree, at, edit items) }
+    } else {
+      for at in 0..size { items.push(child_to<T, V>(tree, at)) }
     }
 
     items
@@ -127,8 +125,9 @@ pub Array<V: Nested<T> + Copy, n> is Nested<any Weighed> {
     }
 
     var items = [filler; n]
-    for at in 0..n {
-      if at != light { items[at] = child_to<T, V>(tree, at) }
+    for next in 1..n {
+      at = if next <= light { next - 1 } else { next }
+      items[at] = child_to<T, V>(tree, at)
     }
 
     items
