@@ -3,7 +3,8 @@
 
 pub module
 
-part keys, tree, shape, paths, mismatch, stretch, levels, stack, nested, heap, weights, laws
+part keys, tree, shape, paths, mismatch, stretch, levels, sharing, stack, laws
+part nested, heap, weights
 part patterns, places, settings, selection, routes
 
 import json

@@ -90,6 +90,7 @@ pub spec fn Mismatch.is_first_against_levels<T: Owned + Copy>(
 // This doesn't put the levels together first, since that could take far more memory than the tree.
 fn check_levels<T: Owned + Copy>(tree: Tree<T>, outer: Tree<()>, inner: Shape) fails Mismatch {
   claim succeeds == has_levels(tree, outer, inner.skeleton)
+  claim if succeeds { fits(tree, outer, :prefix) }
   claim if fails mismatch {
     mismatch.is_first_against_levels(tree, outer, inner.skeleton)
   }
@@ -125,9 +126,10 @@ pub fn Tree.transpose(self, outer: Shape, inner: Shape) -> Tree<T> fails Mismatc
   proof levels_multiply_counts(self, outer.skeleton, inner.skeleton)
 
   after = inner.around(outer)
+  leafless = Leafless.of(self, outer.skeleton).nested_in(inner.skeleton)
   leaves = transposed(@leaves(), outer.leaf_count, inner.leaf_count)
   var used: Size = 0
-  swapped = with_values(after.skeleton, leaves, edit used)
+  swapped = with_values(after.skeleton, leafless, leaves, edit used)
   proof nesting_has_levels(after.skeleton, inner.skeleton, outer.skeleton, swapped)
   swapped
 }

@@ -114,11 +114,18 @@ pub fn Shape.rebuild<T: Owned + Copy>(self, leaves: [T]) -> Tree<T> fails WrongL
   }
 
   var used: Size = 0
-  with_values(@skeleton, leaves, edit used)
+  with_values(@skeleton, :nowhere, leaves, edit used)
 }
 
-// Fills the skeleton from `leaves[used..]`, and moves `used` past the leaves that it took.
-fn with_values<T: Owned + Copy>(skeleton: Tree<()>, leaves: [T], edit used: Size) -> Tree<T> {
+// Fills the skeleton from `leaves[used..]`, and moves `used` past the leaves that it took. The
+// result shares the branches in `leafless`, and doesn't make them again.
+fn with_values<T: Owned + Copy>(
+  skeleton: Tree<()>,
+  leafless: Leafless<T>,
+  leaves: [T],
+  edit used: Size,
+) -> Tree<T> {
+  proved require leafless.are_in(skeleton)
   proved require used + skeleton.leaf_list().size <= leaves.size
   claim used == old used + skeleton.leaf_list().size
   claim same_shape(skeleton, result)
@@ -129,13 +136,19 @@ fn with_values<T: Owned + Copy>(skeleton: Tree<()>, leaves: [T], edit used: Size
     return :leaf(leaves[used - 1])
   }
 
+  if leafless is :whole(tree) {
+    proof same_shape_same_count(skeleton, tree)
+    return tree
+  }
+
   var children = List<Tree<T>>()
   children.reserve_exact(branch.children.size)
   for at, child in branch.children {
     invariant used == old used + branch.children[..at].flat_map(each => each.leaf_list()).size
     invariant identical(children.flat_map(each => each.leaf_list()), leaves[old used..used])
 
-    children.push(with_values(child, leaves, edit used))
+    part = if leafless is :inside(parts) { parts[at] } else { leafless }
+    children.push(with_values(child, part, leaves, edit used))
   }
 
   branch_of(branch.node, children)
