@@ -1,0 +1,38 @@
+#!/bin/sh
+# A Discrete value that doesn't read back equal must stop the program, and name its type. The program
+# is optimized, since only a development build prints the values in a panic's message.
+set -eu
+mkdir -p tmp
+stet build test/programs/lossy.stet -o tmp/lossy > /dev/null
+
+# Each takes a type, and the places to try its value in.
+expect_stopped() {
+  type=$1
+  shift
+  for place in "$@"; do
+    expect_printed "$type" "$place" co
+    status=0
+    output=$(tmp/lossy "$type" "$place" CO 2>&1) || status=$?
+    if [ $status != 101 ] || ! echo "$output" | head -n 1 | grep -q "^stopped: .*($type\."; then
+      echo "CO as a $type in $place didn't stop the program by name: $output"
+      exit 1
+    fi
+  done
+}
+
+expect_accepted() {
+  type=$1
+  shift
+  for place in "$@"; do expect_printed "$type" "$place" CO; done
+}
+
+expect_printed() {
+  if [ "$(tmp/lossy "$@" 2>&1 | tail -n 1)" != co ]; then
+    echo "$3 as a $1 in $2 didn't come back as co"
+    exit 1
+  fi
+}
+
+expect_stopped Name leaf fixed key
+expect_accepted Caseless fixed
+expect_accepted WithPath fixed
