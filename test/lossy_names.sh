@@ -33,6 +33,12 @@ expect_printed() {
   fi
 }
 
-expect_stopped Name leaf fixed key
-expect_accepted Caseless fixed
-expect_accepted WithPath fixed
+values='leaf fixed rebuilt'
+keys='key key_part own_key map_by_hand'
+for each in Name Distinct Recursive; do expect_stopped $each $values $keys; done
+for each in Mixed OwnEquality; do expect_stopped $each $values; done
+
+# `to` refuses a rebuilt leaf of these.
+for each in Misread Unread; do expect_stopped $each leaf fixed $keys; done
+
+for each in Caseless HoldsCaseless WithPath; do expect_accepted $each $values; done

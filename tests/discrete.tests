@@ -90,3 +90,18 @@ test "a key or a fixed value is accepted only as its type writes it" (drawn: Lis
   expect is_accepted<Map<(Bool, Serial), F64>>(Tree.of(Map.of(texts, text => ((true, text), 0.5))))
     == is_plain
 }
+
+// test/lossy_names.sh checks that making a tree stops at one of these that has capitals.
+data Name { text: Text }
+
+Name is Discrete {
+  fn to_scalar(self) -> Scalar { Scalar.of_text(@text.lower_ascii()) }
+  fn from_scalar(scalar: Scalar) -> Name? { Name { text: try scalar.as_text() } }
+}
+
+test "a text that a type would lose something of is refused, and doesn't stop the program" {
+  expect complaint<Name>(Tree.of(copy "CO"))
+    == `at $: expected a fixed ./tests/discrete.tests.Name, but found the fixed value "CO"`
+  expect complaint<Map<Name, F64>>(Tree.of(Map<Text, F64>.of_pairs([("CO", 1.0)])))
+    == `at $: expected a map without the key "CO", but found a map with 1 key`
+}
