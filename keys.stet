@@ -16,6 +16,9 @@ Scalar is Ordered
 const bool_kind: u8 = 0
 const integer_kind: u8 = 1
 const text_kind: u8 = 2
+const lossy_kind: u8 = 3  // This is only made as `check_reads_back` stops the program.
+
+fn Scalar.reads_back_equal(self) -> Bool { @kind != lossy_kind }
 
 pub fn Scalar.of_bool(flag: Bool) -> Scalar {
   Scalar { kind: bool_kind, number: if flag { 1 } else { 0 } }
@@ -45,63 +48,104 @@ Scalar is Shown {
 }
 
 // A type whose values are Scalars. Different values must give different Scalars, and `from_scalar`
-// must undo `to_scalar`. If it reads other Scalars too, `to` still refuses those.
+// must undo `to_scalar`, or making a tree stops the program. If it reads other Scalars too, `to`
+// still refuses those.
 pub trait Discrete: Owned + Copy {
   to_scalar(self) -> Scalar uses nothing
+
   from_scalar(scalar: Scalar) -> Self? uses nothing
+    require scalar.reads_back_equal()
+
+  // A type that's proved to read back needn't be checked.
+  internal const is_proved: Bool = false
 }
 
+// Whether the value is known not to come back equal from its Scalar.
+fn is_lossy<V: Discrete + MaybeEqual>(value: V) -> Bool {
+  if V.is_proved or not can_compare<V> { return false }
+
+  back = value.to_scalar().to<V>() else return true
+  not back.is_equal_to(value)
+}
+
+fn check_reads_back<V: Discrete + MaybeEqual>(value: V) {
+  if is_lossy(value) { stop_at<V>(Scalar { kind: lossy_kind }) }
+}
+
+// A release leaves the values out of a panic's message, so that couldn't name the type. This breaks
+// the `require` of the type's own `from_scalar` instead, which every build reports by name.
+fn stop_at<V: Discrete>(lossy: Scalar) { _ = V.from_scalar(lossy) }
+
+fn Scalar.to<V: Discrete>(self) -> V? {
+  if @reads_back_equal() { V.from_scalar(self) } else { none }
+}
+
+// Blocks ask for this, so that a generic line for Discrete needs nothing more of its parameters.
+trait CheckedDiscrete: Discrete + MaybeEqual {}
+every Discrete is CheckedDiscrete {}
+
 pub Bool is Discrete {
+  is_proved = true
   fn to_scalar(self) -> Scalar { Scalar.of_bool(self) }
   fn from_scalar(scalar: Scalar) -> Bool? { scalar.as_bool() }
 }
 
 pub Text is Discrete {
+  is_proved = true
   fn to_scalar(self) -> Scalar { Scalar.of_text(self) }
   fn from_scalar(scalar: Scalar) -> Text? { scalar.as_text() }
 }
 
 pub Int is Discrete {
+  is_proved = true
   fn to_scalar(self) -> Scalar { Scalar.of_integer(self) }
   fn from_scalar(scalar: Scalar) -> Int? { Int.of(try scalar.as_integer()) }
 }
 
 pub i8 is Discrete {
+  is_proved = true
   fn to_scalar(self) -> Scalar { Scalar.of_integer(self) }
   fn from_scalar(scalar: Scalar) -> i8? { i8.of(try scalar.as_integer()) }
 }
 
 pub i16 is Discrete {
+  is_proved = true
   fn to_scalar(self) -> Scalar { Scalar.of_integer(self) }
   fn from_scalar(scalar: Scalar) -> i16? { i16.of(try scalar.as_integer()) }
 }
 
 pub i32 is Discrete {
+  is_proved = true
   fn to_scalar(self) -> Scalar { Scalar.of_integer(self) }
   fn from_scalar(scalar: Scalar) -> i32? { i32.of(try scalar.as_integer()) }
 }
 
 pub i128 is Discrete {
+  is_proved = true
   fn to_scalar(self) -> Scalar { Scalar.of_integer(self) }
   fn from_scalar(scalar: Scalar) -> i128? { scalar.as_integer() }
 }
 
 pub u8 is Discrete {
+  is_proved = true
   fn to_scalar(self) -> Scalar { Scalar.of_integer(self) }
   fn from_scalar(scalar: Scalar) -> u8? { u8.of(try scalar.as_integer()) }
 }
 
 pub u16 is Discrete {
+  is_proved = true
   fn to_scalar(self) -> Scalar { Scalar.of_integer(self) }
   fn from_scalar(scalar: Scalar) -> u16? { u16.of(try scalar.as_integer()) }
 }
 
 pub u32 is Discrete {
+  is_proved = true
   fn to_scalar(self) -> Scalar { Scalar.of_integer(self) }
   fn from_scalar(scalar: Scalar) -> u32? { u32.of(try scalar.as_integer()) }
 }
 
 pub u64 is Discrete {
+  is_proved = true
   fn to_scalar(self) -> Scalar { Scalar.of_integer(self) }
   fn from_scalar(scalar: Scalar) -> u64? { u64.of(try scalar.as_integer()) }
 }
@@ -196,13 +240,19 @@ pub trait AsKey: Owned reads, builds {
   read_key(parts: [Scalar], edit used: Size) -> Self? uses nothing
 }
 
-every Discrete is AsKey {
-  fn write_key(self, edit parts: List<Scalar>) { parts.push(@to_scalar()) }
+every CheckedDiscrete is AsKey {
+  fn write_key(self, edit parts: List<Scalar>) {
+    check_reads_back(self)
+    parts.push(@to_scalar())
+  }
 
   fn read_key(parts: [Scalar], edit used: Size) -> Self? {
     scalar = try parts.get(used)
     used += 1
-    Self.from_scalar(scalar)
+
+    // `MapKey.to` writes this again, and has to refuse it and not stop.
+    value = try scalar.to<Self>()
+    if is_lossy(value) { none } else { value }
   }
 }
 

@@ -4,7 +4,7 @@
 pub module
 
 part keys, tree, shape, paths, mismatch, stretch, levels, sharing, stack, laws
-part nested, heap, weights
+part nested, heap, weights, comparing
 part patterns, places, settings, selection, routes
 
 import json

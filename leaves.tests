@@ -1,4 +1,5 @@
-// Reading patterns, which the package's users can't call by itself. The other tests are in tests/.
+// Reading patterns and comparing by parts, which the package's users don't call. The other tests
+// are in tests/.
 data Cell { row: i128, col: u64 }
 data Site { cell: Cell, tags: (Text, Bool, Cell), trueish: Bool }
 
@@ -47,4 +48,39 @@ test "text that no path prints as isn't a pattern" {
   expect_refused(["$[1, 2]", "$[(1)]", "$[(1,2)]", "$[(1, 2]", "$[(1, 2))]", "$[(1, 2, )]"])
   expect_refused(["$[((1, 2), 3)]", "$[(*, 2)]", "$[a: 1]", "$[(a:1)]", "$[(: 1)]", `$[("a": 1)]`])
   expect_refused(["$[(a: 1, 2)]", "$[(1, a: 2)]", "$[(a: 1, a: 2)]", "$[(a: ())]", "$[((a: 1))]"])
+}
+
+type Few = u8 where it <= 1
+type Term = number(Few) | pair(Term, Term) | nothing
+
+data Parts {
+  list: List<Few>,
+  array: [Bool; 2],
+  map: Map<Few, Few>,
+  set: Set<Few>,
+  deque: Deque<Few>,
+  term: Box<Term>?,
+  float: F64,
+}
+
+fn expect_compared_alike<V: MaybeEqual + Equal>(a: V, b: V) {
+  expect can_compare<V> and a.is_equal_to(b) == (a == b)
+}
+
+test "comparing by parts agrees with ==" (a: Parts, b: Parts) {
+  expect_compared_alike(a, a)
+  expect_compared_alike(a, Parts { ..a, list: b.list })
+  expect_compared_alike(a, Parts { ..a, array: b.array })
+  expect_compared_alike(a, Parts { ..a, map: b.map })
+  expect_compared_alike(a, Parts { ..a, set: b.set })
+  expect_compared_alike(a, Parts { ..a, deque: b.deque })
+  expect_compared_alike(a, Parts { ..a, term: b.term })
+  expect_compared_alike(a, Parts { ..a, float: b.float })
+}
+
+type Folder = folders(List<Folder>) | file(Path)
+
+test "a type has no equality if any part of it has none" {
+  expect not can_compare<Folder>
+  expect not can_compare<(Int, Map<Int, [Box<Deque<Path>>; 1]>)>
 }

@@ -25,12 +25,14 @@ pub trait Leaf: Owned + Copy + NamedType {
   const discrete_name: Str = ""
   leaf_to_scalar(self) -> Scalar? uses nothing { none }
   leaf_from_scalar(_scalar: Scalar) -> Self? uses nothing { none }
+  internal check_leaf(self) uses nothing {}
 }
 
-every Discrete is Leaf {
+every CheckedDiscrete is Leaf {
   discrete_name = Self.facts.full_name
   fn leaf_to_scalar(self) -> Scalar? { @to_scalar() }
-  fn leaf_from_scalar(scalar: Scalar) -> Self? { Self.from_scalar(scalar) }
+  fn leaf_from_scalar(scalar: Scalar) -> Self? { scalar.to<Self>() }
+  fn check_leaf(self) { check_reads_back(self) }
 }
 
 // A type that converts to and from a tree with leaves of type T. A `data` record needs no line.
@@ -196,7 +198,7 @@ fn refuse_leaf_type<T: Leaf, V: NamedType>() fails Refused {
   }
 }
 
-every Discrete is Nested {
+every CheckedDiscrete is Nested {
   const is_leaf: Bool = is_discrete_leaf()
 
   fn is_discrete_leaf() -> Bool fails Refused {
@@ -206,6 +208,7 @@ every Discrete is Nested {
   }
 
   fn to_tree(self) -> Tree<T> {
+    check_reads_back(self)
     if not is_leaf { return branch_of(:fixed(Frozen.of(@to_scalar())), []) }
     :leaf(T.leaf_from_scalar(@to_scalar()) else panic("from_scalar must undo to_scalar"))
   }
@@ -219,9 +222,9 @@ every Discrete is Nested {
       none
     }
 
-    if scalar is some(found)
-        and Self.from_scalar(found) is some(value)
-        and value.to_scalar() == found {
+    if scalar is some(found) and found.to<Self>() is some(value) and value.to_scalar() == found {
+      // A leaf that was rebuilt, or put in by hand, hasn't been checked yet.
+      if tree is :leaf(leaf) { leaf.check_leaf() }
       return value
     }
 

@@ -3,7 +3,7 @@
 # is optimized, since only a development build prints the values in a panic's message.
 set -eu
 mkdir -p tmp
-stet build test/programs/lossy.stet -o tmp/lossy > /dev/null
+stet build tests/lossy.stet -o tmp/lossy > /dev/null
 
 # Each takes a type, and the places to try its value in.
 expect_stopped() {
@@ -35,7 +35,7 @@ expect_printed() {
 
 values='leaf fixed rebuilt'
 keys='key key_part own_key map_by_hand'
-for each in Name Distinct Recursive; do expect_stopped $each $values $keys; done
+for each in Name Distinct Recursive Private; do expect_stopped $each $values $keys; done
 for each in Mixed OwnEquality; do expect_stopped $each $values; done
 
 # `to` refuses a rebuilt leaf of these.

@@ -1,6 +1,6 @@
 // For test/lossy_names.sh. It takes a type, a place in a tree and a text, puts that value there,
 // and prints the text that comes back. Each type loses capital letters.
-import leaves { AsKey, Discrete, Leaf, Nested, Scalar, Shape, Tree }
+import leaves { AsKey, Comparable, Discrete, Leaf, Nested, Scalar, Shape, Tree }
 
 trait Sample: Owned + Copy {
   from(text: Str) -> Self uses nothing
@@ -85,6 +85,16 @@ OwnEquality is Equal {
 
 OwnEquality is Sample, Discrete {
   fn from(text: Str) -> Self { OwnEquality { text } }
+  fn held(self) -> Text { @text }
+  fn to_scalar(self) -> Scalar { lowered(self) }
+  fn from_scalar(scalar: Scalar) -> Self? { Self.from(try scalar.as_text()) }
+}
+
+type Private { text: Text }
+Private is Comparable
+
+Private is Sample, Discrete {
+  fn from(text: Str) -> Self { Private { text } }
   fn held(self) -> Text { @text }
   fn to_scalar(self) -> Scalar { lowered(self) }
   fn from_scalar(scalar: Scalar) -> Self? { Self.from(try scalar.as_text()) }
@@ -178,6 +188,7 @@ fn main() {
     "Name" => as_key<Name>(place, text)
     "Distinct" => as_key<Distinct>(place, text)
     "Recursive" => as_key<Recursive>(place, text)
+    "Private" => as_key<Private>(place, text)
     "Misread" => as_key<Misread>(place, text)
     "Unread" => as_key<Unread>(place, text)
     "Mixed" => as_value<Mixed>(place, text)
