@@ -1,5 +1,5 @@
 // A program's own line for AsKey can give a map two keys that print alike.
-import leaves { AsKey, Scalar, SelectionOrder, Tree }
+import leaves { AsKey, MapKey, Mismatch, Scalar, SelectionOrder, Tree, TreePath }
 import ./pattern_model { complaint }
 
 data Cell { row: Int, col: Int }
@@ -65,4 +65,51 @@ test "the first such map in leaf order is named, whichever step reaches it" {
   expect_refused(Tree.list([only_col_2(twins()), twins()]), pattern, "$[0][(col: 2)]")
   expect_refused(Tree.list([twins(), only_col_2(twins())]), pattern, "$[0]")
   expect_refused(twins(), "$[(col: 2)].typo", "$")
+}
+
+// A key that keeps any of these records' six parts, in any order.
+data Rearranged { kept: List<Int> }
+data Region { corner: Cell, edge: (Col, Int), col: Int }
+
+Rearranged is AsKey {
+  fn write_key(self, edit parts: List<Scalar>) {
+    var all = List<Scalar>()
+    region = Region { corner: Cell { row: 0, col: 0 }, edge: (Col { col: 0 }, 0), col: 0 }
+    AsKey.write_key((region, Col { col: 0 }), edit all)
+    parts.extend(@kept.map(part => all[part]))
+  }
+
+  fn read_key(_parts: [Scalar], edit _used: Size) -> Rearranged? { none }
+}
+
+fn has_twin_on_way(tree: Tree<F64>, path: TreePath) -> Bool {
+  for depth, step in path.steps {
+    node =
+      (tree.at(TreePath { steps: path.steps[..depth] }) else panic("it's a leaf's path")).node()
+    printed = List.filled_by(node.child_count(), at => "{node.step(at)}")
+    if printed.count(each => each == "{step}") > 1 { return true }
+  }
+
+  false
+}
+
+fn expect_own_leaves(tree: Tree<F64>) {
+  shape = tree.shape()
+  for position, path in shape.paths() {
+    if has_twin_on_way(tree, path) {
+      expect shape.select(["{path}"]) fails Mismatch { .. }
+    } else {
+      expect shape.select(["{path}"]).positions == [position]
+    }
+  }
+}
+
+test "a printed path chooses its own leaf, or is refused for keys that print alike" {
+  size = each(0..=3)
+  keys = List.filled_by(6.pow(size), i => Rearranged { kept: [i % 6, i / 6 % 6, i / 36][..size] })
+  entries = Map.of(keys, key => (key, 0.0))
+  expect_own_leaves(Tree.of(entries))
+  if size < 2 {
+    expect_own_leaves(Tree.of(Map.of(keys, key => (key, entries))))
+  }
 }
