@@ -42,12 +42,22 @@ fn find_printed_as(keys: [MapKey], wanted: MapKey) -> Int? {
   none
 }
 
-fn Tree.reached_by(self, step: PatternStep) -> [Tree<T>] {
-  reached = @node().reach(step) else return []
-  @children()[reached.from..reached.to]
+// Whether the step names a later key too, and not just the one that it reached.
+fn Node.has_twin(self, step: PatternStep, reached: Children) -> Bool {
+  if step is :every_child { return false }
+  :map(keys) = self else return false
+
+  first = keys[reached.from]
+  for key in keys[reached.to..] {
+    if key.parts != first.parts { break }
+    if "{key}" == "{first}" { return true }
+  }
+
+  false
 }
 
-// Fails if a step has places to start from, and can be taken from none of them.
+// Fails if a step names several keys of a map, or if it has places to start from, and can be taken
+// from none of them.
 fn Pattern.check_steps(self, skeleton: Tree<()>) fails Mismatch {
   var places: List<Tree<()>> = [skeleton]
   for taken, step in @steps {
@@ -62,9 +72,37 @@ fn Pattern.check_steps(self, skeleton: Tree<()>) fails Mismatch {
     }
 
     var next = List<Tree<()>>()
-    for place in places { next.extend(place.reached_by(step)) }
+    for place in places {
+      node = place.node()
+      reached = node.reach(step) else continue
+      if node.has_twin(step, reached) {
+        fail @first_twins(skeleton, @steps) else panic("this step has twins")
+      }
+
+      next.extend(place.children()[reached.from..reached.to])
+    }
+
     places = next
   }
+}
+
+// The first map in leaf order where a step names several keys. A later step may reach an earlier
+// map.
+fn Pattern.first_twins(self, skeleton: Tree<()>, steps: [PatternStep]) -> Mismatch? {
+  step = try steps.first()
+  reached = try skeleton.node().reach(step)
+  if skeleton.node().has_twin(step, reached) {
+    wanted = "the step {step} of {self} to name one key (several keys print as that step does)"
+    return skeleton.mismatch(:described(wanted))
+  }
+
+  for at in reached.from..reached.to {
+    if @first_twins(skeleton.children()[at], steps[1..]) is some(mismatch) {
+      return mismatch.under(skeleton.node().step(at))
+    }
+  }
+
+  none
 }
 
 // The path of the first place in leaf order that the steps reach. It's backward, so that building a
