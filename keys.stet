@@ -294,19 +294,6 @@ every record of AsKey is AsKey {
 // Notes that the parts from `field_start` on are in this field, outside any that they have already.
 fn put_in_field(edit parts: List<Scalar>, name: Str, field_start: Size, record_start: Size) {
   for at in field_start..parts.size {
-    invariant parts.size == (old parts).size
-    invariant every i, part in old parts {
-      parts[i].kind == part.kind
-        and parts[i].number == part.number
-        and parts[i].words == part.words
-        and parts[i].fields
-          == if field_start <= i < at {
-            [KeyField { name, starts_record: i == record_start }] + part.fields
-          } else {
-            part.fields
-          }
-    }
-
     parts[at].fields.insert(0, KeyField { name, starts_record: at == record_start })
   }
 }

@@ -37,7 +37,6 @@ fn nested(outer: Tree<()>, inner: Tree<()>) -> Tree<()> {
   var children = List<Tree<()>>()
   children.reserve_exact(branch.children.size)
   for at, child in branch.children {
-    invariant children.size == at
     invariant children.flat_map(each => each.leaf_list()).size
       == branch.children[..at].flat_map(each => each.leaf_list()).size * inner.leaf_list().size
 

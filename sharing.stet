@@ -31,8 +31,6 @@ fn Leafless.of(tree: Tree<T>, skeleton: Tree<()>) -> Leafless<T> {
   if parts.all(part => part is :whole(_)) {
     prove every i, child in branch.children {
       if fits(tree, skeleton, :prefix) { same_shape(child, tree.children()[i]) }
-    } by {
-      prove parts[i].are_in(child)
     }
 
     return :whole(tree)
