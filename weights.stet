@@ -33,6 +33,11 @@ pub Map<K: Key + Weighed, V: Weighed> is Weighed {
   }
 }
 
+// Its copies share what it holds.
+pub Frozen<V: Owned> is Weighed {
+  fn held_weight(self) -> F64 { 0.0 }
+}
+
 every variant of Weighed is Weighed {
   fn held_weight(self) -> F64 {
     var weight = item_weight
@@ -77,9 +82,9 @@ fn Tree.top_weight<T: Leaf + Weighed>(self) -> F64 {
   }
 }
 
-// This stops at the limit, so a deep chain of arrays isn't weighed to its end at each level. It has
-// no recursion, so that `to` can still never panic.
-fn Tree.is_lighter_than<T: Leaf + Weighed>(self, limit: F64) -> Bool {
+// This stops once past the limit, so a deep chain of arrays isn't weighed to its end at each level.
+// It has no recursion, so that `to` can still never panic.
+fn Tree.weight_up_to<T: Leaf + Weighed>(self, limit: F64) -> F64 {
   var weight = @top_weight(), siblings = @children(), waiting = List<[Tree<T>]>()
   while weight < limit {
     for tree in siblings {
@@ -90,7 +95,7 @@ fn Tree.is_lighter_than<T: Leaf + Weighed>(self, limit: F64) -> Bool {
     siblings = waiting.pop() else break
   }
 
-  weight < limit
+  weight
 }
 
 // The position of a tree that's tiny, or else at most twice as heavy as the lightest.
@@ -102,7 +107,13 @@ fn find_light<T: Leaf + Weighed>(trees: [Tree<T>]) -> Size {
 
   var limit = 16.0 * item_weight
   loop {
-    if trees.find_where(tree => tree.is_lighter_than(limit)) is some(at) { return at }
-    limit *= 2.0
+    var least = F64.infinity()
+    for at, tree in trees {
+      weight = tree.weight_up_to(limit)
+      if weight < limit { return at }
+      least = min(least, weight)
+    }
+
+    limit = 2.0 * least
   }
 }

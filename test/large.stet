@@ -4,6 +4,7 @@ import leaves { Shape, Tree }
 data Body { position: [F64; 3], velocity: [F64; 3], mass: F64 }
 data Cell { row: Int, col: Int }
 type Force = free | spring(k: F64, rest: F64)
+data Fork { mass: F64, next: [Box<Fork>?; 2] }
 
 fn confirm(what: Str, is_right: Bool) {
   if not is_right { panic("{what} went wrong") }
@@ -42,6 +43,12 @@ fn main() {
   springs = Map.of(cells, cell => (cell, Force.spring(k: F64(cell.row), rest: F64(cell.col))))
   confirm("converting names", Tree<F64>.of(springs).to<Map<Cell, Force>>() == springs)
   exercise("names", Tree.of(springs))
+
+  var forks: Box<Fork>? = none
+  for i in 0..20_000 { forks = Box.of(Fork { mass: F64(i), next: [forks, none] }) }
+  start = Clock.monotonic()
+  confirm("converting first items", Tree<F64>.of(forks).to<Box<Fork>?>() == forks)
+  confirm("converting those within two seconds", Clock.monotonic() - start <= 2s)
 
   var chain = Tree.leaf(1.0)
   for _ in 0..5000 { chain = Tree.list([chain]) }

@@ -1,6 +1,6 @@
 // A shape shares its parts, so it can describe a tree that's far too large for memory. Refusing a
 // small tree mustn't depend on the shape's size.
-import leaves { Shape, Tree, UnknownCount }
+import leaves { Leaf, Nested, Shape, Tree, UnknownCount }
 import ./model { Difference, Edits, Model, refused_for }
 import ./pattern_model { complaint }
 
@@ -70,4 +70,22 @@ test "an array of huge trees is converted without going through them" {
   var tree = Tree.leaf(1.0)
   for _ in 0..depth { tree = Tree.list([tree, tree]) }
   expect tree.to<[[Tree<F64>; 2]; 2]>()[1][1].node() == :list(2)
+}
+
+type Pairs = one | two(Frozen<Pairs>, Frozen<Pairs>)
+Pairs is Leaf
+
+Pairs is Nested<Pairs> {
+  fn to_tree(self) -> Tree<Pairs> { :leaf(self) }
+  fn from_tree(tree: Tree<Pairs>) -> Pairs { tree.leaf_value() }
+}
+
+test "an array of leaves is converted without going through what they share" {
+  var leaf = Pairs.one
+  for _ in 0..depth {
+    half = Frozen.of(leaf)
+    leaf = :two(half, half)
+  }
+
+  expect Tree<Pairs>.of([leaf; 2]).to<[Pairs; 2]>()[1] is :two(_, _)
 }
