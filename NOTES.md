@@ -1,10 +1,12 @@
 # Notes
 
-## Open question
-- In pattern order, which block gets a leaf that two chosen patterns reach? Read to the letter, the
-  ticket puts it in both. But then putting back could give one leaf two values, and taking again
-  wouldn't give the values that were put, which breaks rule 9. So the leaf is only in the block of
-  the first pattern that reaches it. Would you rather have such patterns refused?
+## Open questions
+- Should a Discrete record with private fields be checked unless it opts out? Stet can't ask whether
+  such a type has `==`. It can only demand it, and then one that has none wouldn't build. So for now
+  it's checked only if it has its own `equals` or says `is Comparable`, which falls short of rule 12.
+- Is it enough that a leaf type with private fields opts in to rule 13, by a line for `Weighed`?
+  Without one, `to` can't tell which of an array's leaves are large. std's `arrays` would make the
+  weighing needless, but this kit leaves it out.
 
 ## Rules that must always hold
 1. Taking a tree apart and rebuilding it gives an equal tree, empty containers included.
@@ -20,8 +22,12 @@
 8. Every value of my leaf type that `Tree.of` reaches becomes a leaf, or the program doesn't build.
 9. Putting back changes the selected leaves and nothing else. Taking again gives the values that I
    put, and putting back what I took gives the tree that I had.
-10. A leaf's printed path, used as a pattern, chooses that leaf and no other.
+10. A leaf's printed path, used as a pattern, chooses that leaf and no other. It's refused only
+    where keys on the way print alike.
 11. A selection's positions and paths, taking and putting back all use one and the same order.
+12. A discrete value whose type has an equality never comes back from a tree unequal without warning.
+13. Converting back never pays for one large item many times over, and nor does unstacking for a
+    branch with no leaves.
 
 ## Other rules
 - The order of a record's fields is part of its shape, since its leaves come in that order.
@@ -46,6 +52,7 @@
   record to that record's `write_key`, the record's names count.
 - `to` accepts a key or a fixed value only in the spelling that its type writes, even if the type's
   `from_scalar` reads others.
+- A Discrete value doesn't read back equal if `from_scalar` returns none for it, or if it holds a NaN.
 - Integer keys are ordered by value, texts by their bytes, plain cases by their names, and tuples and
   records part by part. Field names don't change the order.
 - `Tree<T>.of` and `to` don't build for a type that can hold a T, if T lacks its line for `Nested`,
@@ -64,6 +71,8 @@
 - A place where a pattern's step can't be taken is dropped. If that drops all the places, the pattern
   is refused with a `Mismatch` at the first of them. `[*]` can be taken from an empty container,
   which includes a case with no values, and steps that have no places to start from are accepted.
+- A step that names several keys is refused at the first such map in leaf order, whichever of the
+  pattern's steps reaches it. That comes before a later step that can't be taken.
 - Leaving out wins over choosing. A left-out pattern is checked even if nothing is chosen.
 - In pattern order every chosen pattern has a block, even if it's listed twice or all its leaves are
   left out or in earlier blocks. A selection in leaf order has one block, even if it's empty.

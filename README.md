@@ -89,6 +89,9 @@ and any step may be `[*]`, for every child of a list, record, map or case.
 - A place where a step can't be taken is dropped, so `$[*].k` finds the springs among the rods. If
   that drops every place, the call fails with a `Mismatch` at the first. Once an empty container
   leaves no places, the rest is accepted, so a misspelled name goes unnoticed there.
+- A step that names several keys of one map fails with a `Mismatch` at the first such map, even if
+  it's fine at other places. Keys can only print alike if your own line for `AsKey` removes, repeats
+  or reorders the Scalars that a record wrote. `[*]` still reaches them all.
 - Text that isn't a pattern fails with `NotAPattern`. Of several refusals you get the earliest
   pattern's or setting's, with chosen patterns before left-out ones.
 - A selection has each leaf that's at or under a chosen place, and not at or under a left-out one,
@@ -132,6 +135,8 @@ cases, or tuples and records of those. `to` checks your types' `where` rules.
 
 - Integers, texts and Bools that aren't of the leaf type are kept in the shape, as is the case that a
   variant is in. So names and ids survive a rebuild, and trees that differ in them don't match.
+- **Integers of another type than the leaf's give no leaves, with no warning.** `Tree<F64>.of([1, 2])`
+  and `Tree<i32>.of([1, 2])` have none, since those are Ints. Nor has `Tree<Int>.of` a `List<i32>`.
 - The names of a case's values and of a key's fields count, as a record's do. `spring(k, rest)`
   doesn't fit `spring(rest, k)`, and a key `{ row, col }` fits neither `{ col, row }` nor a tuple.
   Paths use those names, as in `$[(row: 1, col: 2)].rest`.
@@ -139,6 +144,12 @@ cases, or tuples and records of those. `to` checks your types' `where` rules.
 - For a record with private fields, write `pub Body is Nested<F64> { may read, build }`.
 - To make a type of your own the leaf, give it lines for `Leaf` and `Nested`, as `Complex` has in
   tests/nested.tests. With only the first, `Tree.of` and `to` don't compile for it.
+- A line for `Discrete` lets your type be a leaf, a fixed value or a key, as a text can. If one of its
+  values doesn't read back `==` to itself, making a tree or a `MapKey` of it stops the program, with
+  a message such as `Name.from_scalar for Discrete: require scalar.reads_back_equal()`. A leaf that
+  you rebuilt or put in by hand is checked by `to`. Limits, below, says which types aren't checked.
+- A function that's generic in the leaf type, and names an array to convert, needs
+  `T: Leaf + Weighed`. Every type meets that.
 
 ## What's proved
 
@@ -210,13 +221,18 @@ These are only tested, mostly on generated values or against the plain model in 
 - Which trees `to` refuses for other types, and the paths in all of its refusals.
 - That other keys and cases keep their names in a tree, including keys with your own lines.
 - That a path, even in a `Mismatch`, calls a case's value by the right name.
-- That a leaf's printed path, used as a pattern, chooses that leaf and no other.
+- That a leaf's printed path, used as a pattern, chooses that leaf and no other, and is refused only
+  where keys on the way print alike.
 - That `select` accepts every good pattern.
 - Which refusal `select` and `with_settings` report, and that pattern order doesn't change it.
 - A selection's `count` and `paths`, and that its paths are in the order of its positions.
 - That a leaf type without its line for `Nested` doesn't compile.
 - `paths`, `at`, printing, and the order of keys that are plain cases.
 - That a small tree is refused without first taking memory for a huge shape or count.
+- That `to` takes memory for a large item about once, wherever it is, as `unstack` and `transpose` do
+  for a branch with no leaves.
+- That arrays don't limit the depth of a record that holds itself in a Box, a Frozen or a List.
+- That the check of a `Discrete` value stops the program, and compares as `==` does.
 
 These are checked at run time:
 
@@ -225,25 +241,51 @@ These are checked at run time:
   keeps two spellings of a key, such as "7" and "007", from becoming one entry.
 - `Tree.map` and `Tree.of` panic if two of a map's keys are written alike, as they can be if your own
   line for `Discrete` or `AsKey` loses something.
-- `Tree.of` panics if your `from_scalar` returns none for a `Discrete` leaf's own Scalar. Nothing
-  checks that it returns the same value, so a line that loses something, such as capital letters,
-  changes your leaves and fixed values without warning.
+- Each value of your own `Discrete` types is read back and compared as it's written, within the
+  limits below. Whatever its type, `Tree.of` panics if `from_scalar` returns none for a leaf's Scalar.
 
 ## Limits
 
 - A tree so deep that it overflows the stack panics. Natively, 100,000 levels worked and a million
   didn't. `around` panics if its shape would have more than 2^56 leaves.
+- Large arrays don't limit the depth of a record that holds itself in a `Box<State>`, a
+  `Frozen<State>` or a `List<State>`. `to` read 1,000 states of 512 by 512, 100 patches of 1,024 by
+  1,024, and 130,000 states of 16 by 16. In the types below, each level keeps its arrays on the stack,
+  and `to` ends with `stopped: Depth` past these depths, as measured natively for grids of 512 by 512.
+  A grid that's a List avoids that too.
+
+  | The type | Most levels | The way round it |
+  |-|-|-|
+  | `type Chain = end \| link(Grid, Chain)` | 27 | `link(Box<Grid>, Chain)` |
+  | `next: Box<State?>` | 30 | `Box<State>?` |
+  | `next: Map<Int, State>` | 14 | `Map<Int, Box<State>>` |
+  | `next: Box<[State; 1]>?` | 15 | `[Box<State>?; 1]` |
+
+- A `Discrete` type with no equality, such as one that holds a Path, isn't checked. If it loses
+  something, your values change without warning. **Nor is a record with private fields checked,** or a
+  type that holds one, unless that record has its own `equals` or says `pub Name is Comparable`. A
+  plain `Name is Equal` isn't enough. A type that holds another package's such record, as a date is,
+  or a stored function, needs that line itself.
+- `to` starts an array as copies of a light item, which it finds by weighing the items' trees. It
+  can't see a leaf's private fields, so if those can be large, write
+  `pub Spectrum is Weighed { may read }`. Nor can it tell if your own `from_tree` or `from_scalar` makes
+  a large value from a small tree.
+- Fixed values cost far more than leaves, and cost again in each shape and each rebuilt tree. For
+  100,000 integers, every `flatten` or `rebuild` takes about 5 ms and 6 MiB. Stretching, settings and
+  `put_into` make them again too. The trees from one `unstack` or `transpose` share them, but `stack`
+  still goes through each tree's, which took 2.5 s for 1,000 such trees.
 - Printing a tree, and building a refusal's path, take time that grows with the square of the depth.
   That's up to 0.2 s at 25,000 levels, and 5 s at 100,000.
 - `at` and patterns go through a record's fields one by one, so keep thousands of names in a map.
 - Making a selection or giving settings visits the whole shape once, and each pattern visits the
   places that it reaches. Selecting from a million leaves takes about 0.1 s, even with 10,000
   patterns that each name one cell. Pattern order does all that twice, and takes about 0.25 s.
+- So thousands of patterns with `[*]` are slow, where exact paths are quick. In a list of 100,000 maps
+  of 3 entries, leaving out 2,000 columns as in `$[*][7]` took about 70 s. Leaving out those leaves
+  by their 6,000 paths took under 0.2 s.
 - `take_from` and `put_into` cost a `check` on top of taking apart or rebuilding, in either order. If
   a map wasn't rebuilt from the selection's own shape, that compares its keys, in about 15 ms for
   250,000.
-- A pattern can't tell apart two keys of one map that print alike, and reaches the first. That takes
-  a line for `AsKey` that removes or reorders the Scalars that a record wrote.
 - `to` doesn't compile for a type that holds an array of size 0, such as `[F64; 0]`. `Tree.of` takes
   one, and `to` can read it back as a List.
 - If a leaf type lacks its line for `Nested`, and has a part that doesn't convert, such as a float,
