@@ -1,10 +1,7 @@
 // Converts back arrays whose first item has a million leaves, within a second and 100 MiB.
 import leaves { Nested, Tree }
 import unix { Process }
-
-fn confirm(what: Str, is_right: Bool) {
-  if not is_right { panic("{what} went wrong") }
-}
+import ./helpers { confirm }
 
 fn exercise<V: Nested<F64> + Equal>(value: V) {
   (values, shape) = Tree<F64>.of(value).flatten()

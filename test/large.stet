@@ -1,14 +1,11 @@
 // Puts wide and deep trees through each operation, to catch one that doesn't scale.
 import leaves { Shape, Tree }
+import ./helpers { confirm }
 
 data Body { position: [F64; 3], velocity: [F64; 3], mass: F64 }
 data Cell { row: Int, col: Int }
 type Force = free | spring(k: F64, rest: F64)
 data Fork { mass: F64, next: [Box<Fork>?; 2] }
-
-fn confirm(what: Str, is_right: Bool) {
-  if not is_right { panic("{what} went wrong") }
-}
 
 fn exercise(name: Str, tree: Tree<F64>) {
   start = Clock.monotonic()

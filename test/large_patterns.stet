@@ -1,12 +1,9 @@
 // Puts a million leaves, and thousands of patterns, through selections and settings.
 import leaves { Mismatch, Selection, Tree }
+import ./helpers { confirm }
 
 data Body { position: [F64; 3], velocity: [F64; 3], mass: F64 }
 data Cell { row: Int, col: Int }
-
-fn confirm(what: Str, is_right: Bool) {
-  if not is_right { panic("{what} went wrong") }
-}
 
 // `count` leaves must remain once the patterns are left out of the whole tree.
 fn exercise(name: Str, tree: Tree<F64>, left_out: [Str], count: Size) {

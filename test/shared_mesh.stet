@@ -1,13 +1,10 @@
 // Unstacks 1,000 runs that share a large mesh, within two seconds and 200 MiB.
 import leaves { Tree }
 import unix { Process }
+import ./helpers { confirm }
 
 data Run { mesh: List<Int>, energy: F64, time: F64 }
 data Runs { mesh: List<Int>, energy: List<F64>, time: List<F64> }
-
-fn confirm(what: Str, is_right: Bool) {
-  if not is_right { panic("{what} went wrong") }
-}
 
 fn main() {
   mesh = List.filled_by(100_000, i => i)

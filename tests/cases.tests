@@ -1,6 +1,6 @@
 // The names of a case's values are part of its shape.
-import leaves { Nested, Tree, TreePath }
-import ./model { refusal }
+import leaves { Tree, TreePath }
+import ./helpers { refusal, refusal_as }
 
 type Force = free | spring(k: F64, rest: F64)
 type Link = spring(k: F64, rest: F64) | rod
@@ -8,10 +8,6 @@ type Backward = spring(rest: F64, k: F64) | rod
 type Unnamed = spring(F64, F64) | rod
 
 fn spring() -> Tree<F64> { Tree.of(Force.spring(k: 100.0, rest: 0.5)) }
-
-fn complaint<V: Nested<F64>>(tree: Tree<F64>) -> Text? {
-  refusal(() => { _ = tree.to<V>() })
-}
 
 test "a case's value is printed and found by its name" {
   expect "{spring()}" == ":spring(k: 100, rest: 0.5)"
@@ -27,9 +23,9 @@ test "a case is read as any type that has the same names" {
 }
 
 test "a case isn't read as one whose values have other names, or none" {
-  expect complaint<Backward>(spring())
+  expect refusal_as<Backward>(spring())
     == "at $: expected the case spring (rest, k), but found the case spring (k, rest)"
-  expect complaint<Unnamed>(spring())
+  expect refusal_as<Unnamed>(spring())
     == "at $: expected the case spring with 2 values, but found the case spring (k, rest)"
 }
 
@@ -45,6 +41,6 @@ test "a value with no name keeps its position, beside one that has a name" {
   partly = Tree<F64>.of(Partly.spring(100.0, rest: 0.5))
   expect "{partly}" == ":spring(100, rest: 0.5)"
   expect partly.shape().paths().map(path => "{path}") == ["$[0]", "$.rest"]
-  expect complaint<Force>(partly)
+  expect refusal_as<Force>(partly)
     == "at $: expected the case spring (k, rest), but found the case spring (_, rest)"
 }

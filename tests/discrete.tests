@@ -1,5 +1,5 @@
 import leaves { Discrete, Nested, Scalar, Tree }
-import ./model { refusal }
+import ./helpers { refusal, refusal_as }
 
 type Force = free | spring(F64, Size) | both(Force, Force)
 data Probe { name: Text, seed: u64, charge: F64?, force: Force }
@@ -7,10 +7,6 @@ data Counts { name: Text, hits: List<Int>, level: u8, rest: Size, is_open: Bool 
 
 fn probe(name: Str) -> Tree<F64> {
   Tree.of(Probe { name, seed: 7, charge: none, force: :both(:free, :spring(0.5, 2)) })
-}
-
-fn complaint<V: Nested<F64>>(tree: Tree<F64>) -> Text? {
-  refusal(() => { _ = tree.to<V>() })
 }
 
 test "what isn't a leaf is kept in the shape" {
@@ -44,12 +40,13 @@ test "trees with different fixed values aren't stacked, since all but one would 
 type Slack = spring(F64) | rope
 
 test "a fixed value or a case that doesn't fit the type is refused" {
-  expect complaint<u8>(Tree.of(256)) == "at $: expected a fixed u8, but found the fixed value 256"
-  expect complaint<Int>(:leaf(1.0)) == "at $: expected a fixed int, but found a leaf"
-  expect complaint<Size>(Tree.of(-1)) == "at $: expected a valid Size, but found the fixed value -1"
-  expect complaint<Slack>(Tree.of(Force.free))
+  expect refusal_as<u8>(Tree.of(256)) == "at $: expected a fixed u8, but found the fixed value 256"
+  expect refusal_as<Int>(:leaf(1.0)) == "at $: expected a fixed int, but found a leaf"
+  expect refusal_as<Size>(Tree.of(-1))
+    == "at $: expected a valid Size, but found the fixed value -1"
+  expect refusal_as<Slack>(Tree.of(Force.free))
     == "at $: expected the case spring or rope, but found the case free"
-  expect complaint<Slack>(Tree.of(Force.spring(1.0, 2)))
+  expect refusal_as<Slack>(Tree.of(Force.spring(1.0, 2)))
     == "at $: expected the case spring with 1 value, but found the case spring with 2 values"
 }
 
@@ -63,7 +60,7 @@ Serial is Discrete {
 
 test "two keys that read alike are refused, since one's leaves would be lost" {
   masses = Tree<F64>.of(Map<Text, F64>.of_pairs([("7", 1.0), ("007", 2.0)]))
-  expect complaint<Map<Serial, F64>>(masses)
+  expect refusal_as<Map<Serial, F64>>(masses)
     == `at $: expected a map without the key "007", but found a map with 2 keys`
 }
 
@@ -100,8 +97,8 @@ Name is Discrete {
 }
 
 test "a text that a type would lose something of is refused, and doesn't stop the program" {
-  expect complaint<Name>(Tree.of(copy "CO"))
+  expect refusal_as<Name>(Tree.of(copy "CO"))
     == `at $: expected a fixed ./tests/discrete.tests.Name, but found the fixed value "CO"`
-  expect complaint<Map<Name, F64>>(Tree.of(Map<Text, F64>.of_pairs([("CO", 1.0)])))
+  expect refusal_as<Map<Name, F64>>(Tree.of(Map<Text, F64>.of_pairs([("CO", 1.0)])))
     == `at $: expected a map without the key "CO", but found a map with 1 key`
 }

@@ -1,8 +1,8 @@
 // A shape shares its parts, so it can describe a tree that's far too large for memory. Refusing a
 // small tree mustn't depend on the shape's size.
 import leaves { Leaf, Nested, Shape, Tree, UnknownCount }
+import ./helpers { refusal }
 import ./model { Difference, Edits, Model, refused_for }
-import ./pattern_model { complaint }
 
 // Pairs of pairs, this many levels deep.
 fn pairs(levels: Size) -> Shape {
@@ -58,11 +58,11 @@ test "stretching refuses a huge shape, even after a setting that fits" {
 
 test "a pattern or a setting is refused for a huge shape, even after one that's accepted" {
   huge = pairs(depth)
-  expect complaint(() => { _ = huge.select(["$[*]"], ["$[*][1].x"]) })
+  expect refusal(() => { _ = huge.select(["$[*]"], ["$[*][1].x"]) })
     == "at $[0][1]: expected the step .x of $[*][1].x, but found a list of 2"
 
   settings: List<(Str, Tree<Int>)> = [("$", :leaf(1)), ("$[1][*]", Tree.list([]))]
-  expect complaint(() => { _ = huge.with_settings(0, settings) })
+  expect refusal(() => { _ = huge.with_settings(0, settings) })
     == "at $[1][0]: expected a list of 2, but found a list of 0"
 }
 

@@ -1,6 +1,6 @@
 // The names of a record's fields are part of a key.
 import leaves { AsKey, MapKey, Tree, TreePath }
-import ./model { refusal }
+import ./helpers { refusal, refusal_as }
 
 data Cell { row: Int, col: Int }
 data Square { row: Int, col: Int }
@@ -20,10 +20,6 @@ fn settings() -> Tree<F64> {
 fn map_with<K: Key + Copy + AsKey>(key: K) -> Tree<F64> { Tree.of(Map.of_pairs([(key, 5.0)])) }
 fn path_to(key: any AsKey) -> TreePath { TreePath { steps: [:key(MapKey.of(key))] } }
 
-fn complaint<K: Key + AsKey>(tree: Tree<F64>) -> Text? {
-  refusal(() => { _ = tree.to<Map<K, F64>>() })
-}
-
 test "a record key prints with its names" {
   expect "{grid()}" == `{(row: 1, col: 2): 5, (row: 2, col: 1): 7}`
   expect grid().leaves() == [5.0, 7.0]
@@ -35,9 +31,9 @@ test "a record key is read only as a record with the same fields" {
     == Map.of_pairs([(Square { row: 1, col: 2 }, 5.0), (Square { row: 2, col: 1 }, 7.0)])
 
   message = "at $: expected a map without the key (row: 1, col: 2), but found a map with 2 keys"
-  expect complaint<Backward>(grid()) == message
-  expect complaint<Edge>(grid()) == message
-  expect complaint<(Int, Int)>(grid()) == message
+  expect refusal_as<Map<Backward, F64>>(grid()) == message
+  expect refusal_as<Map<Edge, F64>>(grid()) == message
+  expect refusal_as<Map<(Int, Int), F64>>(grid()) == message
 }
 
 test "a cell doesn't get another's setting" {

@@ -1,5 +1,6 @@
 import leaves { Shape, Tree }
-import ./model { Edits, Model, refusal, refused_for }
+import ./helpers { refusal }
+import ./model { Edits, Model, refused_for }
 
 // Gives each pair of an outer and an inner leaf a value of its own.
 fn mix(outer: Int, inner: Int) -> Model { :leaf((outer *% 1_000_003) +% inner) }

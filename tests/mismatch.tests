@@ -1,7 +1,8 @@
 import leaves { Tree }
-import ./model { Edits, Model, near_misses, record, refusal, refused_for }
+import ./helpers { refusal }
+import ./model { Edits, Model, near_misses, record, refused_for }
 
-fn complaint(expected: Tree<Int>, found: Tree<Int>) -> Text? {
+fn check_refusal(expected: Tree<Int>, found: Tree<Int>) -> Text? {
   refusal(() => expected.shape().check(found))
 }
 
@@ -32,22 +33,24 @@ test "every kind of node is told from every other, inside every kind of containe
 test "a deep difference comes before a shallow one that's further along" {
   expected = Tree.list([Tree.list([Tree.list_of_leaves([1, 2])]), :leaf(3)])
   found = Tree.list([Tree.list([Tree.list_of_leaves([1])]), Tree<Int>.list([])])
-  expect complaint(expected, found) == "at $[0][0]: expected a list of 2, but found a list of 1"
+  expect check_refusal(expected, found) == "at $[0][0]: expected a list of 2, but found a list of 1"
 }
 
 test "empty containers of different kinds don't fit" {
-  expect complaint(Tree.list([]), record([])) == "at $: expected a list of 0, but found a record ()"
-  expect complaint(map_with([]), :leaf(1)) == "at $: expected a map with 0 keys, but found a leaf"
+  expect check_refusal(Tree.list([]), record([]))
+    == "at $: expected a list of 0, but found a record ()"
+  expect check_refusal(map_with([]), :leaf(1))
+    == "at $: expected a map with 0 keys, but found a leaf"
 }
 
 test "a key that differs is named" {
-  expect complaint(map_with([3, 2, 1]), map_with([1])) == "at $: the key 2 is missing"
-  expect complaint(map_with([1]), map_with([3, 2, 1])) == "at $: the key 2 wasn't expected"
+  expect check_refusal(map_with([3, 2, 1]), map_with([1])) == "at $: the key 2 is missing"
+  expect check_refusal(map_with([1]), map_with([3, 2, 1])) == "at $: the key 2 wasn't expected"
 }
 
 test "the order of a record's fields is part of its shape" {
   x = ("x", Tree.leaf(1))
   y = ("y", Tree.leaf(2))
-  expect complaint(record([x, y]), record([y, x]))
+  expect check_refusal(record([x, y]), record([y, x]))
     == "at $: expected a record (x, y), but found a record (y, x)"
 }

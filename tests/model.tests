@@ -221,8 +221,3 @@ pub fn refused_for(call: fn() fails Mismatch) -> Difference? {
 
   none
 }
-
-pub fn refusal(call: fn() fails Mismatch) -> Text? {
-  call() catch mismatch { return "{mismatch}" }
-  none
-}

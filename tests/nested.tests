@@ -1,6 +1,7 @@
 import leaves { Leaf, Nested, Tree }
 import random
-import ./model { Switch, near_misses, record, refusal }
+import ./helpers { refusal_as }
+import ./model { Switch, near_misses, record }
 
 type Mass = F64 where it > 0.0
 data Body { position: [F64; 2], mass: Mass }
@@ -9,10 +10,6 @@ data Cell { body: Body, inside: List<Cell> }
 data World { cells: List<Cell>, heat: Map<(Int, Int), F64>, bounds: (F64, Box<F64>) }
 
 fn bits(tree: Tree<F64>) -> List<u64> { tree.leaves().map(x => x.bits()) }
-
-fn complaint<V: Nested<F64>>(tree: Tree<F64>) -> Text? {
-  refusal(() => { _ = tree.to<V>() })
-}
 
 test "a program's own value is taken apart and rebuilt" (world: World) {
   (numbers, shape) = Tree<F64>.of(world).flatten()
@@ -62,17 +59,17 @@ test "a tree that doesn't fit the type is refused with its path" {
   body = Tree<F64>.of(Body { position: [1.0, 2.0], mass: 3.0 })
   weightless = body.shape().rebuild([1.0, 2.0, 0.0])
   named = Tree.map(Map<Text, Tree<F64>>.of_pairs([("sun", body)]))
-  expect complaint<List<Body>>(Tree.list([body, weightless]))
+  expect refusal_as<List<Body>>(Tree.list([body, weightless]))
     == "at $[1].mass: expected a valid Mass, but found a leaf"
-  expect complaint<Bodies>(body) == "at $.position[0]: expected a list, but found a leaf"
-  expect complaint<Cell>(body)
+  expect refusal_as<Bodies>(body) == "at $.position[0]: expected a list, but found a leaf"
+  expect refusal_as<Cell>(body)
     == "at $: expected a record (body, inside), but found a record (position, mass)"
-  expect complaint<[F64; 3]>(body.children()[0])
+  expect refusal_as<[F64; 3]>(body.children()[0])
     == "at $: expected a list of 3, but found a list of 2"
-  expect complaint<Map<Int, F64>>(:leaf(1.0)) == "at $: expected a map, but found a leaf"
-  expect complaint<Map<Int, Body>>(named)
+  expect refusal_as<Map<Int, F64>>(:leaf(1.0)) == "at $: expected a map, but found a leaf"
+  expect refusal_as<Map<Int, Body>>(named)
     == `at $: expected a map without the key "sun", but found a map with 1 key`
-  expect complaint<Map<Text, F64>>(named)
+  expect refusal_as<Map<Text, F64>>(named)
     == `at $["sun"]: expected a leaf, but found a record (position, mass)`
 }
 
@@ -94,35 +91,35 @@ test "the first of several items that don't fit is named" {
   first = each(0..4)
   items = List.filled_by(4, at => if at < first { Tree.leaf(1.0) } else { Tree<F64>.list([]) })
   message = "at $[{first}]: expected a leaf, but found a list of 0"
-  expect complaint<List<F64>>(Tree.list(items)) == message
-  expect complaint<[F64; 4]>(Tree.list(items)) == message
-  expect complaint<(F64, F64, F64, F64)>(Tree.list(items)) == message
-  expect complaint<Map<Int, F64>>(Tree.map(Map.of([3, 2, 1, 0], at => (at, items[at])))) == message
+  expect refusal_as<List<F64>>(Tree.list(items)) == message
+  expect refusal_as<[F64; 4]>(Tree.list(items)) == message
+  expect refusal_as<(F64, F64, F64, F64)>(Tree.list(items)) == message
+  expect refusal_as<Map<Int, F64>>(Tree.map(Map.of([3, 2, 1, 0], at => (at, items[at])))) == message
 }
 
 test "a container that doesn't fit is named before its contents" {
   bad = Tree<F64>.list([])
-  expect complaint<[F64; 2]>(Tree.list([bad, bad, bad]))
+  expect refusal_as<[F64; 2]>(Tree.list([bad, bad, bad]))
     == "at $: expected a list of 2, but found a list of 3"
-  expect complaint<(F64, F64)>(Tree.list([bad, bad, bad]))
+  expect refusal_as<(F64, F64)>(Tree.list([bad, bad, bad]))
     == "at $: expected a list of 2, but found a list of 3"
-  expect complaint<List<F64>>(record([("x", bad)]))
+  expect refusal_as<List<F64>>(record([("x", bad)]))
     == "at $: expected a list, but found a record (x)"
-  expect complaint<Body>(record([("mass", bad), ("position", bad)]))
+  expect refusal_as<Body>(record([("mass", bad), ("position", bad)]))
     == "at $: expected a record (position, mass), but found a record (mass, position)"
-  expect complaint<Map<u8, F64>>(Tree.map(Map.of_pairs([(0, bad), (256, bad)])))
+  expect refusal_as<Map<u8, F64>>(Tree.map(Map.of_pairs([(0, bad), (256, bad)])))
     == "at $: expected a map without the key 256, but found a map with 2 keys"
 }
 
 test "an array of lists is refused for an item, or first for its size" {
   tree = Tree.list([Tree.list_of_leaves([1.0]), :leaf(2.0), :leaf(3.0)])
-  expect complaint<[List<F64>; 3]>(tree) == "at $[1]: expected a list, but found a leaf"
-  expect complaint<[List<F64>; 2]>(tree) == "at $: expected a list of 2, but found a list of 3"
+  expect refusal_as<[List<F64>; 3]>(tree) == "at $[1]: expected a list, but found a leaf"
+  expect refusal_as<[List<F64>; 2]>(tree) == "at $: expected a list of 2, but found a list of 3"
 }
 
 test "the first item that doesn't fit is named, even if a later one is lighter" {
   heavy = Tree.list(List.filled(1000, Tree<F64>.list([])))
-  expect complaint<[List<F64>; 2]>(Tree.list([heavy, :leaf(1.0)]))
+  expect refusal_as<[List<F64>; 2]>(Tree.list([heavy, :leaf(1.0)]))
     == "at $[0][0]: expected a leaf, but found a list of 0"
 }
 
@@ -169,7 +166,7 @@ test "new leaves that break a record's own rule are refused" {
   shape = Tree<F64>.of([Span { low: 0.0, high: 1.0 }; 2]).shape()
   expect shape.rebuild([1.0, 2.0, 3.0, 3.0]).to<List<Span>>()
     == [Span { low: 1.0, high: 2.0 }, Span { low: 3.0, high: 3.0 }]
-  expect complaint<List<Span>>(shape.rebuild([1.0, 2.0, 3.0, each(2.0, 0.0 / 0.0)]))
+  expect refusal_as<List<Span>>(shape.rebuild([1.0, 2.0, 3.0, each(2.0, 0.0 / 0.0)]))
     == "at $[1]: expected a valid Span, but found a record (low, high)"
 }
 
@@ -184,13 +181,13 @@ fn expect_levels_read<n>() {
   expect shape.rebuild(numbers).to<List<Level<n>>>() == top
 
   most = numbers[..numbers.size - 1]
-  expect complaint<List<Level<n>>>(shape.rebuild(most + [0.0]))
+  expect refusal_as<List<Level<n>>>(shape.rebuild(most + [0.0]))
     == "at $[0].below[1]: expected a valid Level, but found a record (row, mass, below)"
-  expect complaint<List<Level<n>>>(shape.rebuild(most + [9.0]))
+  expect refusal_as<List<Level<n>>>(shape.rebuild(most + [9.0]))
     == "at $[0].below[1]: expected a valid Steep, but found a record (row, mass, below)"
-  expect complaint<List<Level<n>>>(shape.stack<F64>([]))
+  expect refusal_as<List<Level<n>>>(shape.stack<F64>([]))
     == "at $[0].row[0]: expected a leaf, but found a list of 0"
-  expect complaint<List<Level<n>>>(Tree.list_of_leaves([1.0]))
+  expect refusal_as<List<Level<n>>>(Tree.list_of_leaves([1.0]))
     == "at $[0]: expected a record (row, mass, below), but found a leaf"
 }
 

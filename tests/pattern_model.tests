@@ -1,5 +1,5 @@
 // A slow, plain version of patterns, which works on the text of paths, and a world to try them on.
-import leaves { Mismatch, NotAPattern, Tree, WrongLeafCount }
+import leaves { Tree }
 import ./model { Model }
 
 pub data Body { id: Int, position: List<F64>, mass: F64 }
@@ -34,11 +34,6 @@ pub const refused_patterns: List<(Text, Text)> = [
   ("bodies", "not a pattern: bodies"),
   ("$.nothing[", "not a pattern: $.nothing["),
 ]
-
-pub fn complaint(call: fn() fails Mismatch | NotAPattern | WrongLeafCount) -> Text? {
-  call() catch failure { return "{failure}" }
-  none
-}
 
 // How to make up one step of a pattern, so that most patterns reach something.
 pub type Pick = star | own(u8) | also_own(u8) | stray(u8)

@@ -1,12 +1,13 @@
 import leaves { SelectionOrder, Tree }
+import ./helpers { refusal }
 import ./model { Model, near_misses, record }
 import ./pattern_model {
-  Picks, World, complaint, is_at_or_under, pattern_of, pattern_refusal, picked_steps,
-  places_reached, pond, refused_patterns, some_steps, world,
+  Picks, World, is_at_or_under, pattern_of, pattern_refusal, picked_steps, places_reached, pond,
+  refused_patterns, some_steps, world,
 }
 
-fn world_complaint(chosen: [Str], left_out: [Str], order: SelectionOrder) -> Text? {
-  complaint(() => { _ = world().shape().select(chosen, left_out, order) })
+fn select_refusal(chosen: [Str], left_out: [Str], order: SelectionOrder) -> Text? {
+  refusal(() => { _ = world().shape().select(chosen, left_out, order) })
 }
 
 test "each leaf is selected once, in leaf order" {
@@ -20,8 +21,8 @@ test "the earliest pattern that's refused is reported, with chosen ones first" {
   order = each(SelectionOrder.all)
   for (pattern, message) in refused_patterns {
     for (later, _) in refused_patterns {
-      expect world_complaint(["$", pattern, later], [later], order) == message
-      expect world_complaint([], ["$", pattern, later], order) == message
+      expect select_refusal(["$", pattern, later], [later], order) == message
+      expect select_refusal([], ["$", pattern, later], order) == message
     }
   }
 }
@@ -29,9 +30,9 @@ test "the earliest pattern that's refused is reported, with chosen ones first" {
 test "the rest of a pattern is accepted after an empty container, if it's a pattern" {
   shape = Tree<F64>.of(World { ..pond(), bodies: [] }).shape()
   expect shape.select(["$.bodies[*].mas"]).count() == 0
-  expect complaint(() => { _ = shape.select(["$.bodies[*].mas[01]"]) })
+  expect refusal(() => { _ = shape.select(["$.bodies[*].mas[01]"]) })
     == "not a pattern: $.bodies[*].mas[01]"
-  expect complaint(() => { _ = shape.select(["$.bodies[0]"]) })
+  expect refusal(() => { _ = shape.select(["$.bodies[0]"]) })
     == "at $.bodies: expected the step [0] of $.bodies[0], but found a list of 0"
 }
 
@@ -65,7 +66,7 @@ fn expect_like_model(sample: Model, chosen: [List<Text>], left_out: [List<Text>]
   refused = (chosen + left_out).filter_map(steps => pattern_refusal(sample, steps)).first()
 
   for order in SelectionOrder.all {
-    expect complaint(() => { _ = shape.select(chosen_texts, left_out_texts, order) }) == refused
+    expect refusal(() => { _ = shape.select(chosen_texts, left_out_texts, order) }) == refused
     if refused is not none { continue }
 
     blocks = model_blocks(sample, chosen, left_out, order)

@@ -1,12 +1,13 @@
 import leaves { Mismatch, Tree }
-import ./model { Edits, Model, near_misses, record, refusal }
+import ./helpers { refusal }
+import ./model { Edits, Model, near_misses, record }
 import ./pattern_model {
-  Picks, complaint, is_at_or_under, pattern_of, pattern_refusal, picked_steps, places_reached,
+  Picks, is_at_or_under, pattern_of, pattern_refusal, picked_steps, places_reached,
   refused_patterns, world,
 }
 
-fn world_complaint(settings: [(Str, Tree<Int>)]) -> Text? {
-  complaint(() => { _ = world().shape().with_settings(9, settings) })
+fn with_settings_refusal(settings: [(Str, Tree<Int>)]) -> Text? {
+  refusal(() => { _ = world().shape().with_settings(9, settings) })
 }
 
 test "the later of two settings wins, and other leaves have the default" {
@@ -25,7 +26,7 @@ test "the later of two settings wins, and other leaves have the default" {
 }
 
 test "a setting that doesn't fit is refused, even if a later one covers it" {
-  expect world_complaint([
+  expect with_settings_refusal([
     ("$.bodies[*].position", Tree.list_of_leaves([1, 2, 3])),
     ("$", :leaf(0)),
   ]) == "at $.bodies[0].position: expected a list of 2, but found a list of 3"
@@ -33,13 +34,14 @@ test "a setting that doesn't fit is refused, even if a later one covers it" {
 
 test "a setting's pattern can be refused" {
   for (pattern, message) in refused_patterns {
-    expect world_complaint([("$", :leaf(1)), (pattern, :leaf(2)), ("later", :leaf(3))]) == message
+    expect with_settings_refusal([("$", :leaf(1)), (pattern, :leaf(2)), ("later", :leaf(3))])
+      == message
   }
 }
 
 test "an earlier setting that doesn't fit comes before a later pattern's refusal" {
   for (pattern, _) in refused_patterns {
-    expect world_complaint([("$.gases", Tree.list([])), (pattern, :leaf(2))])
+    expect with_settings_refusal([("$.gases", Tree.list([])), (pattern, :leaf(2))])
       == "at $.gases: expected a map with 2 keys, but found a list of 0"
   }
 }
@@ -67,7 +69,7 @@ fn expect_like_model(sample: Model, settings: [Setting]) {
   patterns = settings.map(setting => pattern_of(setting.steps))
   given = List.filled_by(settings.size, i => (patterns[i][..], settings[i].value.tree()))
   refused = settings.filter_map(setting => sample.setting_refusal(setting)).first()
-  expect complaint(() => { _ = shape.with_settings(-1, given) }) == refused
+  expect refusal(() => { _ = shape.with_settings(-1, given) }) == refused
   if refused is not none { return }
 
   // Each leaf of each setting, with the path that it's put at.

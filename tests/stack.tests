@@ -1,5 +1,6 @@
 import leaves { Shape, Tree, UnknownCount }
-import ./model { Difference, Edits, Model, near_misses, record, refusal, refused_for }
+import ./helpers { refusal }
+import ./model { Difference, Edits, Model, near_misses, record, refused_for }
 
 fn point(x: Tree<Int>, y: Tree<Int>) -> Tree<Int> { record([("x", x), ("y", y)]) }
 

@@ -1,5 +1,6 @@
 import leaves { Tree }
-import ./model { Edits, Model, record, refusal, refused_for }
+import ./helpers { refusal }
+import ./model { Edits, Model, record, refused_for }
 
 test "each setting covers its own branch" (shallow: Model, even: Model, odd: Model) {
   deep =

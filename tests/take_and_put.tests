@@ -1,12 +1,7 @@
 import leaves { Mismatch, Selection, SelectionOrder, Tree }
-import ./model { Edits, Model, record, refusal }
-import ./pattern_model {
-  Picks, World, complaint, pattern_of, pattern_refusal, picked_steps, pond, world,
-}
-
-fn taken(tree: Tree<F64>, pattern: Str) -> List<F64> {
-  tree.shape().select([pattern]).take_from(tree)
-}
+import ./helpers { refusal, taken }
+import ./model { Edits, Model, record }
+import ./pattern_model { Picks, World, pattern_of, pattern_refusal, picked_steps, pond, world }
 
 test "selected leaves are taken, and others are put in their places" {
   selection = world().shape().select([`$.gases["radon"]`, "$.bodies[*].position", "$.bodies[1]"])
@@ -15,9 +10,9 @@ test "selected leaves are taken, and others are put in their places" {
   changed = selection.put_into(world(), [10.0, 20.0, 40.0, 50.0, 60.0, 80.0])
   expect changed.shape() == world().shape()
   expect changed.leaves() == [10.0, 20.0, 3.0, 40.0, 50.0, 60.0, 7.0, 80.0]
-  expect complaint(() => { _ = selection.put_into(world(), [0.0; 5]) })
+  expect refusal(() => { _ = selection.put_into(world(), [0.0; 5]) })
     == "expected 6 leaves, but found 5"
-  expect complaint(() => { _ = selection.put_into(world(), [0.0; 7]) })
+  expect refusal(() => { _ = selection.put_into(world(), [0.0; 7]) })
     == "expected 6 leaves, but found 7"
 }
 
@@ -28,8 +23,8 @@ test "a tree is refused for a difference outside the selection" {
   other = Tree<F64>.of(World { ..pond(), gases: Map.of_pairs([("radon", 8.0)]) })
   message = `at $.gases: the key "argon" is missing`
   values = List.filled(each(0, 3, 4, 5), 0.0)
-  expect complaint(() => { _ = selection.take_from(other) }) == message
-  expect complaint(() => { _ = selection.put_into(other, values) }) == message
+  expect refusal(() => { _ = selection.take_from(other) }) == message
+  expect refusal(() => { _ = selection.put_into(other, values) }) == message
 }
 
 test "stars drop the places that aren't deep enough" {
@@ -54,7 +49,7 @@ test "a list may mix springs with rods" {
   ])
   expect taken(links, "$[*].k") == [100.0, 200.0]
   expect taken(links, "$[*][0]") == [2.0]
-  expect complaint(() => { _ = taken(links, "$[*].length") })
+  expect refusal(() => { _ = taken(links, "$[*].length") })
     == "at $[0]: expected the step .length of $[*].length, but found the case rod with 1 value"
 }
 
@@ -141,6 +136,6 @@ test "a tree is refused as `check` refuses it" (
   (tree, other) = (sample.tree(), sample.edited(edits).tree())
   selection = picked_selection(sample, patterns, order)
   message = refusal(() => tree.shape().check(other))
-  expect complaint(() => { _ = selection.take_from(other) }) == message
-  expect complaint(() => { _ = selection.put_into(other, selection.take_from(tree)) }) == message
+  expect refusal(() => { _ = selection.take_from(other) }) == message
+  expect refusal(() => { _ = selection.put_into(other, selection.take_from(tree)) }) == message
 }

@@ -1,6 +1,6 @@
 // A program's own line for AsKey can give a map two keys that print alike.
 import leaves { AsKey, MapKey, Mismatch, Scalar, SelectionOrder, Tree, TreePath }
-import ./pattern_model { complaint }
+import ./helpers { refusal, taken }
 
 data Cell { row: Int, col: Int }
 data Col { col: Int }
@@ -35,15 +35,11 @@ fn expect_refused(tree: Tree<F64>, pattern: Str, path: Str) {
     + "(several keys print as that step does), but found a map with 3 keys"
   shape = tree.shape()
   for order in SelectionOrder.all {
-    expect complaint(() => { _ = shape.select([pattern], [], order) }) == message
-    expect complaint(() => { _ = shape.select(["$"], [pattern], order) }) == message
+    expect refusal(() => { _ = shape.select([pattern], [], order) }) == message
+    expect refusal(() => { _ = shape.select(["$"], [pattern], order) }) == message
   }
 
-  expect complaint(() => { _ = shape.with_settings(0, [(pattern, Tree.leaf(1))]) }) == message
-}
-
-fn taken(tree: Tree<F64>, pattern: Str) -> List<F64> {
-  tree.shape().select([pattern]).take_from(tree)
+  expect refusal(() => { _ = shape.with_settings(0, [(pattern, Tree.leaf(1))]) }) == message
 }
 
 test "a step that names two keys is refused, and the map's other steps aren't" {
