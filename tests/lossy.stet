@@ -18,6 +18,7 @@ Name is Sample, Discrete {
   fn from_scalar(scalar: Scalar) -> Self? { Self.from(try scalar.as_text()) }
 }
 
+// This one is sound, since its equality ignores capitals too.
 type Caseless { text: Text }
 
 Caseless is Equal {

@@ -1,5 +1,6 @@
-import leaves { Discrete, DuplicateField, Scalar, Tree }
+import leaves { AsKey, DuplicateField, Scalar, Tree }
 import random
+import runtime
 import sim
 import tasks
 import ./model { near_misses }
@@ -42,16 +43,35 @@ test "the order of insertion makes no difference" (entries: Map<Text, Int>, seed
   expect tree.children() == entries.keys().sorted().map(key => Tree.leaf(entries[key]))
 }
 
-// This breaks Discrete's rule, by giving "A" and "a" one Scalar.
-data Caseless { name: Text }
+// A key whose line leaves out its column. It isn't Discrete, so no read-back check stops it first.
+data KeyedByRow { row: Int, col: Int }
 
-Caseless is Discrete {
-  fn to_scalar(self) -> Scalar { Scalar.of_text(@name.lower_ascii()) }
-  fn from_scalar(scalar: Scalar) -> Caseless? { Caseless { name: try scalar.as_text() } }
+KeyedByRow is AsKey {
+  fn write_key(self, edit parts: List<Scalar>) { parts.push(Scalar.of_integer(@row)) }
+  fn read_key(_parts: [Scalar], edit _used: Size) -> KeyedByRow? { none }
+}
+
+fn two_entries<V: Owned>(first_row: Int, take first: V, take second: V) -> Map<KeyedByRow, V> {
+  var entries = Map<KeyedByRow, V>()
+  entries[KeyedByRow { row: first_row, col: 3 }] = first
+  entries[KeyedByRow { row: 1, col: 2 }] = second
+  entries
+}
+
+test "keys that lose a part make a tree, so long as they don't collide" {
+  expect "{Tree<F64>.of(two_entries(2, 6.0, 5.0))}" == `{1: 5, 2: 6}`
+  expect "{Tree.map(two_entries(2, Tree.leaf(6.0), Tree.leaf(5.0)))}" == `{1: 5, 2: 6}`
 }
 
 test "keys that collide panic, or the order of insertion would pick a winner" {
-  sim.allow_panics(1)
-  entries = Map.of(["A", "a"], name => (Caseless { name }, Tree.leaf(1)))
-  expect tasks.isolated(() => Tree.map(entries).leaves()) fails tasks.StopReport(_)
+  sim.allow_panics(2)
+  message = "two different keys were written as the same MapKey"
+
+  numbers = two_entries(1, 6.0, 5.0)
+  expect tasks.isolated(() => Tree<F64>.of(numbers).leaves()) fails tasks.StopReport(_)
+  expect runtime.last_stop()?.message == message
+
+  trees = two_entries(1, Tree.leaf(6.0), Tree.leaf(5.0))
+  expect tasks.isolated(() => Tree.map(trees).leaves()) fails tasks.StopReport(_)
+  expect runtime.last_stop()?.message == message
 }
