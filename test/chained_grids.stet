@@ -3,6 +3,8 @@ import leaves { Nested, Tree }
 
 data State<n> { grid: [[F64; n]; n], previous: Box<State<n>>? }
 data Patch { grid: [[F64; 1024]; 1024], finer: List<Patch> }
+type Grid = [[F64; 512]; 512]
+type Chain = end | link(Box<Grid>, Chain)
 
 fn exercise<V: Nested<F64> + Equal>(name: Str, value: V) {
   Console.print(name)
@@ -25,10 +27,17 @@ fn patches(depth: Int) -> List<Patch> {
   finer
 }
 
+fn links(count: Int) -> Chain {
+  var chain = Chain.end
+  for i in 0..count { chain = :link(Box.of([[F64(i); 512]; 512]), chain) }
+  chain
+}
+
 fn main() {
   exercise("32 states", states<512>(32))
   exercise("64 states", states<512>(64))
   exercise("4,000 states", states<64>(4000))
   exercise("6 patches", patches(6))
   exercise("12 patches", patches(12))
+  exercise("40 links", links(40))
 }

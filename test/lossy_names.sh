@@ -10,25 +10,31 @@ expect_stopped() {
   type=$1
   shift
   for place in "$@"; do
-    expect_printed "$type" "$place" co
-    status=0
-    output=$(tmp/lossy "$type" "$place" CO 2>&1) || status=$?
-    if [ $status != 101 ] || ! echo "$output" | head -n 1 | grep -q "^stopped: .*($type\."; then
-      echo "CO as a $type in $place didn't stop the program by name: $output"
-      exit 1
-    fi
+    expect_printed "$type" "$place" co co
+    expect_named_stop "$type" "$place" CO
   done
 }
 
 expect_accepted() {
   type=$1
   shift
-  for place in "$@"; do expect_printed "$type" "$place" CO; done
+  for place in "$@"; do expect_printed "$type" "$place" CO co; done
 }
 
+# Takes a type, a place, a value and what it must come back as.
 expect_printed() {
-  if [ "$(tmp/lossy "$@" 2>&1 | tail -n 1)" != co ]; then
-    echo "$3 as a $1 in $2 didn't come back as co"
+  if [ "$(tmp/lossy "$1" "$2" "$3" 2>&1 | tail -n 1)" != "$4" ]; then
+    echo "$3 as a $1 in $2 didn't come back as $4"
+    exit 1
+  fi
+}
+
+# Takes a type, a place and a value.
+expect_named_stop() {
+  status=0
+  output=$(tmp/lossy "$@" 2>&1) || status=$?
+  if [ $status != 101 ] || ! echo "$output" | head -n 1 | grep -q "^stopped: .*($1\."; then
+    echo "$3 as a $1 in $2 didn't stop the program by name: $output"
     exit 1
   fi
 }
@@ -41,4 +47,7 @@ for each in Mixed OwnEquality; do expect_stopped $each $values; done
 # `to` refuses a rebuilt leaf of these.
 for each in Misread Unread; do expect_stopped $each leaf fixed $keys; done
 
-for each in Caseless HoldsCaseless WithPath; do expect_accepted $each $values; done
+for each in Caseless HoldsCaseless WithPath PlainEqual; do expect_accepted $each $values; done
+
+expect_printed Level fixed 1.5 1.5
+expect_named_stop Level fixed NaN

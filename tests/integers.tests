@@ -1,5 +1,5 @@
 // Each integer type has its own hand-written lines, so each is put through the same checks.
-import leaves { AsKey, Leaf, MapKey, Nested, Tree }
+import leaves { AsKey, Leaf, MapKey, Nested, Tree, UnknownCount }
 
 fn expect_kept<I: Number + Key + AsKey + Leaf + Nested<I> + Nested<F64>>(values: List<I>) {
   as_leaves = Tree<I>.of(values)
@@ -56,4 +56,16 @@ test "an integer that's just out of a type's range is refused, and doesn't wrap"
   expect_refused<u16>(each(-1, 65_536))
   expect_refused<u32>(each(-1, 4_294_967_296))
   expect_refused<u64>(-1)
+}
+
+test "integers of another type than the leaf's give no leaves" {
+  narrow: List<i32> = [1, 2]
+  tree = Tree<F64>.of([1, 2])
+  expect "{tree}" == "[fixed 1, fixed 2]"
+  expect "{Tree<i32>.of([1, 2])}" == "[fixed 1, fixed 2]"
+  expect "{Tree<Int>.of(narrow)}" == "[fixed 1, fixed 2]"
+
+  expect tree.shape().unstack(tree) fails UnknownCount(unknown)
+    and "{unknown}" == "a shape with no leaves needs a count of the trees that were stacked"
+  expect tree.shape().unstack(tree, 2) == [tree, tree]
 }

@@ -39,3 +39,24 @@ test "a small tree is refused for levels that no tree could fill" {
   expect refusal(() => { _ = Tree.list_of_leaves([1, 2]).transpose(side, cube) })
     == "at $: expected a list of 20000, but found a list of 2"
 }
+
+data Station<V> { site: Text = "roof", gases: Map<Text, V> }
+data Reading { unit: Text = "u", mass: F64, charge: F64 }
+
+fn station<V: Owned + Copy>(argon: V, neon: V) -> Station<V> {
+  Station { gases: Map.of_pairs([("argon", argon), ("neon", neon)]) }
+}
+
+test "each level's fixed values move with it" {
+  (argon, neon) = (Reading { mass: 40.0, charge: 2.0 }, Reading { mass: 20.0, charge: 1.0 })
+  (outer, inner) = (Tree<F64>.of(station(0.0, 0.0)).shape(), Tree<F64>.of(argon).shape())
+  expect "{outer}" == `(site: fixed "roof", gases: {"argon": *, "neon": *})`
+  expect "{inner}" == `(unit: fixed "u", mass: *, charge: *)`
+
+  tree = Tree<F64>.of(station(argon, neon))
+  swapped = tree.transpose(outer, inner)
+  expect "{swapped}"
+    == `(unit: fixed "u", mass: (site: fixed "roof", gases: {"argon": 40, "neon": 20}), `
+      + `charge: (site: fixed "roof", gases: {"argon": 2, "neon": 1}))`
+  expect swapped.transpose(inner, outer) == tree
+}

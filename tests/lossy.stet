@@ -1,5 +1,5 @@
 // For test/lossy_names.sh. It takes a type, a place in a tree and a text, puts that value there,
-// and prints the text that comes back. Each type loses capital letters.
+// and prints the text that comes back. Each type but Level loses capital letters.
 import leaves { AsKey, Comparable, Discrete, Leaf, Nested, Scalar, Shape, Tree }
 
 trait Sample: Owned + Copy {
@@ -101,6 +101,17 @@ Private is Sample, Discrete {
   fn from_scalar(scalar: Scalar) -> Self? { Self.from(try scalar.as_text()) }
 }
 
+// Without a line for Comparable, this one isn't checked.
+type PlainEqual { text: Text }
+PlainEqual is Equal
+
+PlainEqual is Sample, Discrete {
+  fn from(text: Str) -> Self { PlainEqual { text } }
+  fn held(self) -> Text { @text }
+  fn to_scalar(self) -> Scalar { lowered(self) }
+  fn from_scalar(scalar: Scalar) -> Self? { Self.from(try scalar.as_text()) }
+}
+
 // This one is written exactly, and loses its capitals as it's read.
 data Misread { text: Text }
 
@@ -131,6 +142,17 @@ HoldsCaseless is Sample, Discrete {
   fn held(self) -> Text { @name.text }
   fn to_scalar(self) -> Scalar { lowered(self) }
   fn from_scalar(scalar: Scalar) -> Self? { Self.from(try scalar.as_text()) }
+}
+
+// This loses nothing, but a NaN isn't equal to itself.
+data Level { height: F64 }
+
+Level is Discrete {
+  fn to_scalar(self) -> Scalar { Scalar.of_integer(@height.bits()) }
+
+  fn from_scalar(scalar: Scalar) -> Self? {
+    Level { height: F64.from_bits(try u64.of(try scalar.as_integer())) }
+  }
 }
 
 // A key with a line of its own.
@@ -183,6 +205,11 @@ fn key_back<K: Key + Copy + AsKey>(key: K) -> K {
   made(Tree<F64>.of(Map.of_pairs([(key, 1.0)]))).to<Map<K, F64>>().keys()[0]
 }
 
+fn level_back(text: Str) -> Text {
+  height = if text == "NaN" { 0.0 / 0.0 } else { text.to_float() else panic("it takes a number") }
+  "{made(Tree<F64>.of(Level { height })).to<Level>().height}"
+}
+
 fn main() {
   [kind, place, text] = Env.args().map(arg => "{arg}") else panic("it takes three arguments")
   Console.print(match kind {
@@ -197,6 +224,8 @@ fn main() {
     "HoldsCaseless" => as_value<HoldsCaseless>(place, text)
     "Caseless" => as_value<Caseless>(place, text)
     "WithPath" => as_value<WithPath>(place, text)
+    "PlainEqual" => as_value<PlainEqual>(place, text)
+    "Level" if place == "fixed" => level_back(text)
     else => panic("there's no such type")
   })
 }

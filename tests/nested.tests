@@ -196,6 +196,26 @@ test "a recursive type is read and refused alike, whatever the size of its array
   expect_levels_read<1000>()
 }
 
+// This is large and recursive too, but has its own line, which writes a row as its first number.
+data Layer { row: [F64; 1000], below: List<Layer> }
+
+Layer is Nested<F64> {
+  fn to_tree(self) -> Tree<F64> { Tree.list([:leaf(@row[0]), Tree.of(@below)]) }
+
+  fn from_tree(tree: Tree<F64>) -> Layer {
+    (number, below) = tree.to<(F64, List<Layer>)>()
+    Layer { row: [number; 1000], below }
+  }
+}
+
+test "a large recursive type is read by its own line, in a List or a Box" {
+  layer = Layer { row: [1.0; 1000], below: [Layer { row: [2.0; 1000], below: [] }] }
+  tree = Tree<F64>.of([layer].list())
+  expect "{tree}" == "[[1, [[2, []]]]]"
+  expect tree.to<List<Layer>>() == [layer]
+  expect tree.to<List<Box<Layer>>>() == [Box.of(layer)]
+}
+
 data Vacuum {}
 data Hollow { items: List<F64>, entries: Map<Text, F64>, vacuum: Vacuum, unit: (), absent: F64? }
 

@@ -88,3 +88,17 @@ test "a leaf that several patterns reach is only in the first one's block" {
   values = List.filled_by(12, i => F64(100 + i))
   expect selection.take_from(selection.put_into(moving_tree(), values)) == values
 }
+
+data Particle { charge: F64?, mass: F64 }
+
+test "a block may reach into some optionals, and leave the rest to the next" {
+  tree = Tree<F64>.of([Particle { charge: none, mass: 1.0 }, Particle { charge: 2.0, mass: 3.0 }])
+  expect "{tree}" == "[(charge: :none, mass: 1), (charge: :some(2), mass: 3)]"
+
+  selection = tree.shape().select(["$[*].charge[*]", "$"], order: :by_pattern)
+  expect selection.block_sizes == [1, 2]
+  expect selection.positions == [1, 0, 2]
+  expect selection.paths().map(path => "{path}") == ["$[1].charge[0]", "$[0].mass", "$[1].mass"]
+  expect selection.put_into(tree, [20.0, 10.0, 30.0]).to<List<Particle>>()
+    == [Particle { charge: none, mass: 10.0 }, Particle { charge: 20.0, mass: 30.0 }]
+}

@@ -1,4 +1,5 @@
-import leaves { Tree, WrongLeafCount }
+import leaves { Shape, Tree, WrongLeafCount }
+import ./helpers { refusal }
 import ./model { Model, record }
 
 test "a tree is taken apart in order, and rebuilt as it was" (sample: Model) {
@@ -18,6 +19,10 @@ test "too few or too many leaves are refused" {
   found = each(0, 1, 3)
   expect shape.rebuild(List.filled(found, 0.5)) fails WrongLeafCount { expected: 2, .. }
   expect "{WrongLeafCount { expected: 2, found }}" == "expected 2 leaves, but found {found}"
+}
+
+test "one missing leaf is asked for in the singular" {
+  expect refusal(() => { _ = Shape.list(1).rebuild<F64>([]) }) == "expected 1 leaf, but found 0"
 }
 
 test "a NaN and a negative zero come back bit for bit" {
