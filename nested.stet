@@ -40,9 +40,12 @@ pub trait Nested<T: Leaf>: Owned + NamedType reads, builds {
   to_tree(self) -> Tree<T> uses nothing
   from_tree(tree: Tree<T>) -> Self fails Mismatch uses nothing
 
-  // Like `from_tree`, but the caller needs no stack for the value. See heap.stet.
-  internal push_from_tree(tree: Tree<T>, edit values: List<Self>) fails Mismatch uses nothing {
-    values.push(Self.from_tree(tree))
+  // Whether it's a record or a wrapper that holds itself. Only those are ever read by parts, which
+  // heap.stet explains.
+  internal const holds_itself: Bool = false
+
+  internal push_by_parts(_tree: Tree<T>, edit _values: List<Self>) fails Mismatch uses nothing {
+    panic("`is_read_by_parts` is asked first")
   }
 
   // Roughly how many numbers and pointers one of its values puts on the stack.
@@ -127,11 +130,8 @@ pub Array<V: Nested<T> + Copy, n> is Nested<any Weighed> {
     }
 
     var items = [filler; n]
-    for next in 1..n {
-      at = if next <= light { next - 1 } else { next }
-      items[at] = child_to<T, V>(tree, at)
-    }
-
+    for at in 0..light { items[at] = child_to<T, V>(tree, at) }
+    for at in light + 1..n { items[at] = child_to<T, V>(tree, at) }
     items
   }
 }
@@ -287,6 +287,8 @@ every variant of Nested<T> is Nested {
 
 // A tuple is a list.
 every record of Nested<T> is Nested {
+  holds_itself = Self.facts.nests
+
   fn stack_size() -> Int {
     var size = 0
     for _field<F> in Self { size += F.stack_size() }
@@ -314,31 +316,23 @@ every record of Nested<T> is Nested {
     _ = not_the_leaf<T, Self>
     tree.check_node(own_node())
     Self { for field<F> => child_to<T, F>(tree, field.index) } catch Unmet(_) {
-      fail tree.not_valid(Self.facts.name)
+      fail not_valid<T, Self>(tree)
     }
   }
 
-  fn push_from_tree(tree: Tree<T>, edit values: List<Self>) {
-    if Self.facts.nests and is_bulky<T, Self> {
-      _ = not_the_leaf<T, Self>
-      tree.check_node(own_node())
-      fields = Each<Self, List> { for field<F> => child_on_heap<T, F>(tree, field.index) }
-      push_built(tree, fields, edit values)
-    } else {
-      values.push(Self.from_tree(tree))
-    }
-  }
-
-  fn push_built(tree: Tree<T>, take fields: Each<Self, List>, edit values: List<Self>)
-      fails Mismatch {
-    values.push(Self { for field => fields[field].remove(0) }) catch Unmet(_) {
-      fail tree.not_valid(Self.facts.name)
-    }
+  fn push_by_parts(tree: Tree<T>, edit values: List<Self>) {
+    tree.check_node(own_node())
+    fields = Each<Self, List> { for field<F> => child_on_heap<T, F>(tree, field.index) }
+    push_built(tree, fields, edit values, (take parts) => Self {
+      for field => parts[field].remove(0)
+    })
   }
 }
 
 // A refined or distinct type, a Box or a Frozen adds no level.
 every wrapper of Nested<T> is Nested {
+  holds_itself = Self.facts.nests
+
   fn stack_size() -> Int {
     for _inner<F> in Self { return F.stack_size() }
     never
@@ -352,33 +346,25 @@ every wrapper of Nested<T> is Nested {
 
   fn from_tree(tree: Tree<T>) -> Self {
     _ = not_the_leaf<T, Self>
-    if Self.facts.nests and is_bulky<T, Self> {
-      on_heap<T, Self>(tree).remove(0)
+    if is_read_by_parts<T, Self> {
+      read_by_parts<T, Self>(tree)
     } else {
-      Self { for _inner<F> => F.from_tree(tree) } catch Unmet(_) {
-        fail tree.not_valid(Self.facts.name)
-      }
+      Self { for _inner<F> => F.from_tree(tree) } catch Unmet(_) { fail not_valid<T, Self>(tree) }
     }
   }
 
-  fn push_from_tree(tree: Tree<T>, edit values: List<Self>) {
-    if Self.facts.nests and is_bulky<T, Self> {
-      _ = not_the_leaf<T, Self>
-      push_built(tree, Each<Self, List> { for _inner<F> => on_heap<T, F>(tree) }, edit values)
-    } else {
-      values.push(Self.from_tree(tree))
-    }
-  }
-
-  fn push_built(tree: Tree<T>, take held: Each<Self, List>, edit values: List<Self>)
-      fails Mismatch {
-    values.push(Self { for inner => held[inner].remove(0) }) catch Unmet(_) {
-      fail tree.not_valid(Self.facts.name)
-    }
+  fn push_by_parts(tree: Tree<T>, edit values: List<Self>) {
+    held = Each<Self, List> { for _inner<F> => on_heap<T, F>(tree) }
+    push_built(tree, held, edit values, (take parts) => Self {
+      for inner => parts[inner].remove(0)
+    })
   }
 }
 
-fn Tree.not_valid(self, type_name: Str) -> Mismatch { @mismatch(:described("a valid {type_name}")) }
+// Says that the tree's parts fit a V, but break its `where`.
+fn not_valid<T: Leaf, V: NamedType>(tree: Tree<T>) -> Mismatch {
+  tree.mismatch(:described("a valid {V.type_name}"))
+}
 
 fn child_to<T: Leaf, V: Nested<T>>(tree: Tree<T>, position: Size) -> V fails Mismatch {
   V.from_tree(tree.children()[position]) catch mismatch {

@@ -53,6 +53,7 @@ expect_kind_refused() {
 
 for declaration in \
   'data Own {}' \
+  'data Own { row: [Int; 1000], below: List<Own> }' \
   'type Own = open | wall' \
   'type Own = last(Int) | more(Int, Own)' \
   'type Own = distinct Int' \
