@@ -146,7 +146,7 @@ cases, or tuples and records of those. `to` checks your types' `where` rules.
   tests/nested.tests. With only the first, `Tree.of` and `to` don't compile for it.
 - A line for `Discrete` lets your type be a leaf, a fixed value or a key, as a text can. If one of its
   values doesn't read back `==` to itself, making a tree or a `MapKey` of it stops the program, with
-  a message such as `Name.from_scalar for Discrete: require scalar.reads_back_equal()`. A leaf that
+  a message such as `Name.from_scalar for Discrete: require not scalar.marks_lossy_value()`. A leaf that
   you rebuilt or put in by hand is checked by `to`. Limits, below, says which types aren't checked.
 - A function that's generic in the leaf type, and names an array to convert, needs
   `T: Leaf + Weighed`. Every type meets that.

@@ -1,5 +1,5 @@
-// Comparing values of a type that may have no equality. Generic code can't ask whether a type has
-// `==`, so this works that out from the type's parts, as the language does.
+// Comparing values of a type that may have no equality, for read_back.stet. Generic code can't ask
+// whether a type has `==`, so this works that out from the type's parts, as the language does.
 part of leaves
 
 // A type whose `==` this package may use. It can't see a record's private fields, so such a record

@@ -1,154 +1,5 @@
-// Discrete values, and the map keys that are made of them. Both have one fixed order.
+// Converting between a program's own map keys and MapKeys, which have one fixed order.
 part of leaves
-
-// A Bool, an integer or a text. It's a record because a variant can't be Ordered.
-pub type Scalar {
-  kind: u8,
-  number: i128 = 0,
-  words: Text = "",
-  // While a key is being written, each part carries its fields' names. That gets them through a
-  // program's own `write_key`, which only passes on Scalars. `MapKey.of` takes them off again.
-  fields: List<KeyField> = [],
-}
-
-Scalar is Ordered
-
-const bool_kind: u8 = 0
-const integer_kind: u8 = 1
-const text_kind: u8 = 2
-const lossy_kind: u8 = 3  // This is only made as `check_reads_back` stops the program.
-
-fn Scalar.reads_back_equal(self) -> Bool { @kind != lossy_kind }
-
-pub fn Scalar.of_bool(flag: Bool) -> Scalar {
-  Scalar { kind: bool_kind, number: if flag { 1 } else { 0 } }
-}
-
-pub fn Scalar.of_integer(number: i128) -> Scalar { Scalar { kind: integer_kind, number } }
-pub fn Scalar.of_text(words: Str) -> Scalar { Scalar { kind: text_kind, words } }
-
-pub fn Scalar.as_bool(self) -> Bool? {
-  if @kind == bool_kind { @number == 1 } else { none }
-}
-
-pub fn Scalar.as_integer(self) -> i128? {
-  if @kind == integer_kind { @number } else { none }
-}
-
-pub fn Scalar.as_text(self) -> Str? {
-  if @kind == text_kind { @words } else { none }
-}
-
-Scalar is Shown {
-  fn text(self) -> Text {
-    if @as_bool() is some(flag) { return "{flag}" }
-    if @as_integer() is some(number) { return "{number}" }
-    json.quote(@words)
-  }
-}
-
-// A type whose values are Scalars. Different values must give different Scalars, and `from_scalar`
-// must undo `to_scalar`, or making a tree stops the program. If it reads other Scalars too, `to`
-// still refuses those.
-pub trait Discrete: Owned + Copy {
-  to_scalar(self) -> Scalar uses nothing
-
-  from_scalar(scalar: Scalar) -> Self? uses nothing
-    require scalar.reads_back_equal()
-
-  // A type that's proved to read back needn't be checked.
-  internal const is_proved: Bool = false
-}
-
-// Whether the value is known not to come back equal from its Scalar.
-fn is_lossy<V: Discrete + MaybeEqual>(value: V) -> Bool {
-  if V.is_proved or not can_compare<V> { return false }
-
-  back = value.to_scalar().to<V>() else return true
-  not back.is_equal_to(value)
-}
-
-fn check_reads_back<V: Discrete + MaybeEqual>(value: V) {
-  if is_lossy(value) { stop_at<V>(Scalar { kind: lossy_kind }) }
-}
-
-// A release leaves the values out of a panic's message, so that couldn't name the type. This breaks
-// the `require` of the type's own `from_scalar` instead, which every build reports by name.
-fn stop_at<V: Discrete>(lossy: Scalar) { _ = V.from_scalar(lossy) }
-
-fn Scalar.to<V: Discrete>(self) -> V? {
-  if @reads_back_equal() { V.from_scalar(self) } else { none }
-}
-
-// Blocks ask for this, so that a generic line for Discrete needs nothing more of its parameters.
-trait CheckedDiscrete: Discrete + MaybeEqual {}
-every Discrete is CheckedDiscrete {}
-
-pub Bool is Discrete {
-  is_proved = true
-  fn to_scalar(self) -> Scalar { Scalar.of_bool(self) }
-  fn from_scalar(scalar: Scalar) -> Bool? { scalar.as_bool() }
-}
-
-pub Text is Discrete {
-  is_proved = true
-  fn to_scalar(self) -> Scalar { Scalar.of_text(self) }
-  fn from_scalar(scalar: Scalar) -> Text? { scalar.as_text() }
-}
-
-pub Int is Discrete {
-  is_proved = true
-  fn to_scalar(self) -> Scalar { Scalar.of_integer(self) }
-  fn from_scalar(scalar: Scalar) -> Int? { Int.of(try scalar.as_integer()) }
-}
-
-pub i8 is Discrete {
-  is_proved = true
-  fn to_scalar(self) -> Scalar { Scalar.of_integer(self) }
-  fn from_scalar(scalar: Scalar) -> i8? { i8.of(try scalar.as_integer()) }
-}
-
-pub i16 is Discrete {
-  is_proved = true
-  fn to_scalar(self) -> Scalar { Scalar.of_integer(self) }
-  fn from_scalar(scalar: Scalar) -> i16? { i16.of(try scalar.as_integer()) }
-}
-
-pub i32 is Discrete {
-  is_proved = true
-  fn to_scalar(self) -> Scalar { Scalar.of_integer(self) }
-  fn from_scalar(scalar: Scalar) -> i32? { i32.of(try scalar.as_integer()) }
-}
-
-pub i128 is Discrete {
-  is_proved = true
-  fn to_scalar(self) -> Scalar { Scalar.of_integer(self) }
-  fn from_scalar(scalar: Scalar) -> i128? { scalar.as_integer() }
-}
-
-pub u8 is Discrete {
-  is_proved = true
-  fn to_scalar(self) -> Scalar { Scalar.of_integer(self) }
-  fn from_scalar(scalar: Scalar) -> u8? { u8.of(try scalar.as_integer()) }
-}
-
-pub u16 is Discrete {
-  is_proved = true
-  fn to_scalar(self) -> Scalar { Scalar.of_integer(self) }
-  fn from_scalar(scalar: Scalar) -> u16? { u16.of(try scalar.as_integer()) }
-}
-
-pub u32 is Discrete {
-  is_proved = true
-  fn to_scalar(self) -> Scalar { Scalar.of_integer(self) }
-  fn from_scalar(scalar: Scalar) -> u32? { u32.of(try scalar.as_integer()) }
-}
-
-pub u64 is Discrete {
-  is_proved = true
-  fn to_scalar(self) -> Scalar { Scalar.of_integer(self) }
-  fn from_scalar(scalar: Scalar) -> u64? { u64.of(try scalar.as_integer()) }
-}
 
 // A record's field that a part of a key is in. The record's first part is marked, which tells one
 // record from two that are side by side.
@@ -163,53 +14,6 @@ pub data MapKey {
 }
 
 MapKey is Ordered
-
-// The text of some of a key's parts, and the position of the first.
-type KeyPiece { text: Text, position: Int }
-
-MapKey is Shown {
-  // This works outward, with no recursion, so that `to` can name a key and still never panic.
-  fn text(self) -> Text {
-    var pieces = List.filled_by(@parts.size, at => KeyPiece { text: "{@parts[at]}", position: at })
-    levels = @fields.map(fields => fields.size).max() else 0
-    for depth in reverse 0..levels { pieces = @with_records_joined(pieces, depth) }
-    tuple_text(pieces)
-  }
-}
-
-fn MapKey.field_of(self, piece: KeyPiece, depth: Int) -> KeyField? {
-  @fields.get(piece.position)?.get(depth)
-}
-
-// Makes one piece of each record that's inside `depth` others.
-fn MapKey.with_records_joined(self, pieces: [KeyPiece], depth: Int) -> List<KeyPiece> {
-  var joined = List<KeyPiece>(), field_texts = List<Text>(), record_start = 0, field_start = 0
-  for at, piece in pieces {
-    if @field_of(piece, depth) is some(field) {
-      next = if at + 1 < pieces.size { @field_of(pieces[at + 1], depth) } else { none }
-      goes_on = next?.starts_record == false
-      if goes_on and next?.name == field.name { continue }
-
-      field_texts.push("{field.name}: {tuple_text(pieces[field_start..=at])}")
-      field_start = at + 1
-      if goes_on { continue }
-
-      joined.push(KeyPiece { ..pieces[record_start], text: "({field_texts.join(", ")})" })
-      field_texts.clear()
-    } else {
-      joined.push(piece)
-    }
-
-    record_start = at + 1
-    field_start = at + 1
-  }
-
-  joined
-}
-
-fn tuple_text(pieces: [KeyPiece]) -> Text {
-  if pieces is [only] { only.text } else { "({pieces.map(piece => piece.text).join(", ")})" }
-}
 
 pub fn MapKey.of<K: AsKey>(key: K) -> MapKey {
   var parts = List<Scalar>()

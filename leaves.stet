@@ -3,8 +3,9 @@
 
 pub module
 
-part keys, tree, shape, paths, mismatch, stretch, levels, sharing, stack, laws
-part nested, heap, weights, comparing
+part scalars, discrete, read_back, comparing, keys, key_text
+part tree, shape, paths, mismatch, stretch, levels, sharing, stack, laws
+part nested, heap, weights
 part patterns, places, settings, selection, routes
 
 import json

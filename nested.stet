@@ -25,14 +25,16 @@ pub trait Leaf: Owned + Copy + NamedType {
   const discrete_name: Str = ""
   leaf_to_scalar(self) -> Scalar? uses nothing { none }
   leaf_from_scalar(_scalar: Scalar) -> Self? uses nothing { none }
-  internal check_leaf(self) uses nothing {}
+
+  // The read-back check, for code that knows only that its type is a Leaf. See read_back.stet.
+  internal check_leaf_reads_back(self) uses nothing {}
 }
 
 every CheckedDiscrete is Leaf {
   discrete_name = Self.facts.full_name
   fn leaf_to_scalar(self) -> Scalar? { @to_scalar() }
   fn leaf_from_scalar(scalar: Scalar) -> Self? { scalar.to<Self>() }
-  fn check_leaf(self) { check_reads_back(self) }
+  fn check_leaf_reads_back(self) { check_reads_back(self) }
 }
 
 // A type that converts to and from a tree with leaves of type T. A `data` record needs no line.
@@ -224,7 +226,7 @@ every CheckedDiscrete is Nested {
 
     if scalar is some(found) and found.to<Self>() is some(value) and value.to_scalar() == found {
       // A leaf that was rebuilt, or put in by hand, hasn't been checked yet.
-      if tree is :leaf(leaf) { leaf.check_leaf() }
+      if tree is :leaf(leaf) { leaf.check_leaf_reads_back() }
       return value
     }
 
