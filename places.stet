@@ -119,69 +119,3 @@ fn first_way_back(skeleton: Tree<()>, steps: [PatternStep]) -> List<Step>? {
 
   none
 }
-
-// Whether the setting can be stretched over every place that the steps reach.
-spec fn fits_places<T: Owned + Copy>(
-  skeleton: Tree<()>,
-  steps: [PatternStep],
-  setting: Tree<T>,
-) -> Bool {
-  if steps.size == 0 { return fits(skeleton, setting, :prefix) }
-
-  :branch(branch) = skeleton else return true
-  every at, child in branch.children {
-    if branch.node.leads_to(steps[0], at) { fits_places(child, steps[1..], setting) }
-  }
-}
-
-// Like `first_disagree_at`, in the first of those places that the setting doesn't fit.
-spec fn first_misfits_at<T: Owned + Copy>(
-  skeleton: Tree<()>,
-  steps: [PatternStep],
-  setting: Tree<T>,
-  path: [Step],
-  expected: Node,
-  found: Node,
-) -> Bool {
-  if steps.size == 0 {
-    return first_disagree_at(skeleton, setting, :prefix, path, expected, found)
-  }
-
-  path.size > 0 and skeleton is :branch(branch) and any at, child in branch.children {
-    branch.node.leads_to(steps[0], at)
-      and path[0] == branch.node.step(at)
-      and first_misfits_at(child, steps[1..], setting, path[1..], expected, found)
-      and every i in 0..at {
-        if branch.node.leads_to(steps[0], i) {
-          fits_places(branch.children[i], steps[1..], setting)
-        }
-      }
-  }
-}
-
-fn first_misfit<T: Owned + Copy>(
-  skeleton: Tree<()>,
-  steps: [PatternStep],
-  setting: Tree<T>,
-) -> Mismatch? {
-  claim (result is none) == fits_places(skeleton, steps, setting)
-  claim if result is some(mismatch) {
-    mismatch.expected is :node(node)
-      and first_misfits_at(skeleton, steps, setting, mismatch.path.steps, node, mismatch.found)
-  }
-
-  step = steps.first() else return first_mismatch(skeleton, setting, :prefix)
-
-  reached = try skeleton.node().reach(step)
-  for at in reached.from..reached.to {
-    invariant every i, child in skeleton.children() {
-      if reached.from <= i < at { fits_places(child, steps[1..], setting) }
-    }
-
-    if first_misfit(skeleton.children()[at], steps[1..], setting) is some(mismatch) {
-      return mismatch.under(skeleton.node().step(at))
-    }
-  }
-
-  none
-}
