@@ -31,10 +31,15 @@ fn Node.position_printed_as(self, step: Step) -> Int? {
   }
 }
 
-// Keys that print alike have the same parts. But they needn't be equal, since a program's own
-// `write_key` can rearrange a record's parts.
+// Keys that print alike have the same parts, so they're side by side. But they needn't be equal,
+// since a program's own `write_key` can rearrange a record's parts.
 fn find_printed_as(keys: [MapKey], wanted: MapKey) -> Int? {
-  for at in keys.partition_point(key => key.parts < wanted.parts)..keys.size {
+  next_printed_as(keys, keys.partition_point(key => key.parts < wanted.parts), wanted)
+}
+
+// Looks from `start`, for as long as the keys have the wanted one's parts.
+inline fn next_printed_as(keys: [MapKey], start: Size, wanted: MapKey) -> Int? {
+  for at in start..keys.size {
     if keys[at].parts != wanted.parts { break }
     if keys[at] == wanted or "{keys[at]}" == "{wanted}" { return at }
   }
@@ -44,78 +49,85 @@ fn find_printed_as(keys: [MapKey], wanted: MapKey) -> Int? {
 
 // Whether the step names a later key too, and not just the one that it reached.
 fn Node.has_twin(self, step: PatternStep, reached: Children) -> Bool {
-  if step is :every_child { return false }
-  :map(keys) = self else return false
-
-  first = keys[reached.from]
-  for key in keys[reached.to..] {
-    if key.parts != first.parts { break }
-    if "{key}" == "{first}" { return true }
-  }
-
-  false
+  step is :child(_)
+    and self is :map(keys)
+    and next_printed_as(keys, reached.to, keys[reached.from]) is not none
 }
 
 // Fails if a step names several keys of a map, or if it has places to start from, and can be taken
 // from none of them.
 fn Pattern.check_steps(self, skeleton: Tree<()>) fails Mismatch {
-  var places: List<Tree<()>> = [skeleton]
-  for taken, step in @steps {
-    if places.is_empty() { return }
-    if places.all(place => place.node().reach(step) is none) {
-      way_back = first_way_back(skeleton, @steps[..taken]) else panic("these steps reached a place")
-      fail Mismatch {
-        path: TreePath { steps: way_back.reversed() },
-        expected: :described("the step {step} of {self}"),
-        found: places[0].node(),
-      }
-    }
+  first = @steps.first() else return
 
-    var next = List<Tree<()>>()
-    for place in places {
-      node = place.node()
-      reached = node.reach(step) else continue
-      if node.has_twin(step, reached) {
-        fail @first_twins(skeleton, @steps) else panic("this step has twins")
-      }
+  var walk = Walk {}
+  if walk.take_step(skeleton, first, 0) is some(reached) {
+    walk.visit(skeleton, reached, @steps, 1)
+  }
 
-      next.extend(place.children()[reached.from..reached.to])
-    }
+  obstacle = walk.obstacle else return
 
-    places = next
+  step = "the step {@steps[obstacle.depth]} of {self}"
+  wanted = match obstacle.kind {
+    :dead_end => step
+    :twin_keys => "{step} to name one key (several keys print as that step does)"
+  }
+
+  var place = skeleton, path = TreePath {}
+  for at in reverse obstacle.way_back {
+    path.steps.push(place.node().step(at))
+    place = place.children()[at]
+  }
+
+  fail Mismatch { path, expected: :described(wanted), found: place.node() }
+}
+
+type ObstacleKind = dead_end | twin_keys
+
+// A place where a pattern's next step can't be taken, or names several keys.
+data Obstacle {
+  kind: ObstacleKind,
+  depth: Size,
+  // Its position in its parent, then its parent's, and so on. The walk adds each on its way back
+  // up.
+  way_back: List<Size> = [],
+}
+
+// One pass over the places that a pattern reaches, in leaf order. It ends at the first twin keys.
+// Otherwise it keeps the first dead end at a step that hasn't been taken from any other place.
+data Walk { most_steps_taken: Size = 0, obstacle: Obstacle? = none }
+
+// Goes on from each child that was reached. Those are `depth` steps from the top.
+fn Walk.visit(edit self, parent: Tree<()>, reached: Children, steps: [PatternStep], depth: Size) {
+  step = steps.get(depth) else return
+
+  for at in reached.from..reached.to {
+    child = parent.children()[at]
+    if @take_step(child, step, depth) is some(next) { @visit(child, next, steps, depth + 1) }
+
+    // The way back from an obstacle that was found earlier is already past this depth.
+    edit obstacle = @obstacle else continue
+    if obstacle.depth - obstacle.way_back.size == depth { obstacle.way_back.push(at) }
+    if obstacle.kind is :twin_keys { return }
   }
 }
 
-// The first map in leaf order where a step names several keys. A later step may reach an earlier
-// map.
-fn Pattern.first_twins(self, skeleton: Tree<()>, steps: [PatternStep]) -> Mismatch? {
-  step = try steps.first()
-  reached = try skeleton.node().reach(step)
-  if skeleton.node().has_twin(step, reached) {
-    wanted = "the step {step} of {self} to name one key (several keys print as that step does)"
-    return skeleton.mismatch(:described(wanted))
+// The children that the step leads to, unless this place is an obstacle.
+fn Walk.take_step(edit self, place: Tree<()>, step: PatternStep, depth: Size) -> Children? {
+  is_new_step = depth == @most_steps_taken
+  reached = place.node().reach(step) else {
+    if is_new_step and @obstacle is none { @obstacle = Obstacle { kind: :dead_end, depth } }
+    return none
   }
 
-  for at in reached.from..reached.to {
-    if @first_twins(skeleton.children()[at], steps[1..]) is some(mismatch) {
-      return mismatch.under(skeleton.node().step(at))
-    }
+  if place.node().has_twin(step, reached) {
+    @obstacle = Obstacle { kind: :twin_keys, depth }
+    return none
   }
 
-  none
-}
-
-// The path of the first place in leaf order that the steps reach. It's backward, so that building a
-// long one doesn't keep moving it.
-fn first_way_back(skeleton: Tree<()>, steps: [PatternStep]) -> List<Step>? {
-  step = steps.first() else return []
-
-  reached = try skeleton.node().reach(step)
-  for at in reached.from..reached.to {
-    var way_back = first_way_back(skeleton.children()[at], steps[1..]) else continue
-    way_back.push(skeleton.node().step(at))
-    return way_back
+  if is_new_step {
+    @most_steps_taken += 1
+    @obstacle = none
   }
 
-  none
+  reached
 }

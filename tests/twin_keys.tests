@@ -63,6 +63,12 @@ test "the first such map in leaf order is named, whichever step reaches it" {
   expect_refused(twins(), "$[(col: 2)].typo", "$")
 }
 
+test "such a map is named even if the pattern has met a dead end before it" {
+  dead_ends = Tree.list([:leaf(1.0), only_col_2(:leaf(9.0))])
+  tree = Tree.list([:leaf(1.0), dead_ends, Tree.list([:leaf(1.0), twins()]), dead_ends])
+  expect_refused(tree, "$[*][*][(col: 2)].typo", "$[2][1]")
+}
+
 // A key that keeps any of these records' six parts, in any order.
 data Rearranged { kept: List<Int> }
 data Region { corner: Cell, edge: (Col, Int), col: Int }
