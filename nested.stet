@@ -132,7 +132,7 @@ pub Array<V: Nested<T> + Copy, n> is Nested<any Weighed> {
     }
 
     var items = [filler; n]
-    for at in 0..light { items[at] = child_to<T, V>(tree, at) }
+    for at, edit item in items[..light] { item = child_to<T, V>(tree, at) }
     for at in light + 1..n { items[at] = child_to<T, V>(tree, at) }
     items
   }
