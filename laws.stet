@@ -1,4 +1,5 @@
-// Rules that compare several calls. They're proved, and never run.
+// Rules that compare several calls. They're proved, and never run. The lemmas that they rest on
+// are in proofs/.
 part of leaves
 
 // Maps with the same entries give the very same tree, in whatever order those were inserted.
@@ -128,127 +129,7 @@ pub proof fn putting_undoes_taking(selection: Selection, tree: Tree<F64>) {
   }
 }
 
-proof fn matrix_comes_back(first: [F64], second: [F64], third: [F64], rows: Int, columns: Int) {
-  require rows >= 0 and columns >= 0
-  require is_transposed(second, first, rows, columns)
-    and is_transposed(third, second, columns, rows)
-  claim identical(first, third)
-
-  prove every at in 0..first.size { identical(first[at], third[at]) } by {
-    row = at / columns
-    column = at % columns
-    prove 0 <= row < rows and 0 <= column < columns and at == cell(row, column, columns)
-  }
-}
-
-proof fn same_shape_same_count<A: Owned + Copy, B: Owned + Copy>(a: Tree<A>, b: Tree<B>) {
-  require same_shape(a, b)
-  claim a.leaf_list().size == b.leaf_list().size
-
-  if a is :branch(mine) and b is :branch(theirs) {
-    prove every i, child in mine.children {
-      child.leaf_list().size == theirs.children[i].leaf_list().size
-    } by {
-      same_shape_same_count(child, theirs.children[i])
-    }
-
-    counts_add_up_alike(mine.children, theirs.children)
-  }
-}
-
-proof fn counts_add_up_alike<A: Owned + Copy, B: Owned + Copy>(a: [Tree<A>], b: [Tree<B>]) {
-  require a.size == b.size
-    and every i in 0..a.size { a[i].leaf_list().size == b[i].leaf_list().size }
-  claim a.flat_map(tree => tree.leaf_list()).size == b.flat_map(tree => tree.leaf_list()).size
-
-  if a.size > 0 { counts_add_up_alike(a[..a.size - 1], b[..b.size - 1]) }
-}
-
-// Only one tree has a given shape and given leaves.
-proof fn shape_and_leaves_decide<T: Owned + Copy>(skeleton: Tree<()>, a: Tree<T>, b: Tree<T>) {
-  require same_shape(skeleton, a) and same_shape(skeleton, b)
-  require identical(a.leaf_list(), b.leaf_list())
-  claim identical(a, b)
-
-  if skeleton is :branch(bones) and a is :branch(first) and b is :branch(second) {
-    prove every i, bone in bones.children {
-      first.children[i].leaf_list().size == second.children[i].leaf_list().size
-    } by {
-      same_shape_same_count(bone, first.children[i])
-      same_shape_same_count(bone, second.children[i])
-    }
-
-    leaves_split_alike(first.children, second.children)
-    prove every i, bone in bones.children { identical(first.children[i], second.children[i]) } by {
-      shape_and_leaves_decide(bone, first.children[i], second.children[i])
-    }
-  }
-}
-
-proof fn leaves_split_alike<T: Owned + Copy>(a: [Tree<T>], b: [Tree<T>]) {
-  require a.size == b.size
-    and every i in 0..a.size { a[i].leaf_list().size == b[i].leaf_list().size }
-  require identical(a.flat_map(tree => tree.leaf_list()), b.flat_map(tree => tree.leaf_list()))
-  claim every i in 0..a.size { identical(a[i].leaf_list(), b[i].leaf_list()) }
-
-  if a.size > 0 { leaves_split_alike(a[..a.size - 1], b[..b.size - 1]) }
-}
-
-proof fn nesting_has_levels<T: Owned + Copy>(
-  whole: Tree<()>,
-  outer: Tree<()>,
-  inner: Tree<()>,
-  tree: Tree<T>,
-) {
-  require is_nesting(whole, outer, inner)
-  claim same_shape(whole, tree) == has_levels(tree, outer, inner)
-
-  if outer is :branch(top)
-      and whole is :branch(all)
-      and tree is :branch(found)
-      and top.node == found.node {
-    prove every i, child in top.children {
-      same_shape(all.children[i], found.children[i]) == has_levels(found.children[i], child, inner)
-    } by {
-      nesting_has_levels(all.children[i], child, inner, found.children[i])
-    }
-  }
-}
-
-// A tree that fits has one leaf for each pair of an outer and an inner leaf.
-proof fn levels_multiply_counts<T: Owned + Copy>(tree: Tree<T>, outer: Tree<()>, inner: Tree<()>) {
-  require has_levels(tree, outer, inner)
-  claim tree.leaf_list().size == outer.leaf_list().size * inner.leaf_list().size
-
-  if outer is :branch(mine) and tree is :branch(theirs) {
-    prove every i, child in mine.children {
-      theirs.children[i].leaf_list().size == child.leaf_list().size * inner.leaf_list().size
-    } by {
-      levels_multiply_counts(theirs.children[i], child, inner)
-    }
-
-    counts_add_up_scaled(theirs.children, mine.children, inner.leaf_list().size)
-  } else {
-    same_shape_same_count(inner, tree)
-  }
-}
-
-proof fn counts_add_up_scaled<A: Owned + Copy, B: Owned + Copy>(
-  a: [Tree<A>],
-  b: [Tree<B>],
-  factor: Int,
-) {
-  require a.size == b.size
-    and every i in 0..a.size { a[i].leaf_list().size == b[i].leaf_list().size * factor }
-  claim a.flat_map(tree => tree.leaf_list()).size
-    == b.flat_map(tree => tree.leaf_list()).size * factor
-
-  if a.size > 0 {
-    counts_add_up_scaled(a[..a.size - 1], b[..b.size - 1], factor)
-  }
-}
-
-// So `transpose` refuses a tree just as `check` would, if the levels were put together.
+// `transpose` refuses a tree just as `check` would, if the levels were put together.
 pub proof fn nesting_disagrees_alike<T: Owned + Copy>(
   whole: Tree<()>,
   outer: Tree<()>,
@@ -290,136 +171,5 @@ pub proof fn nesting_disagrees_alike<T: Owned + Copy>(
         )
       }
     }
-  }
-}
-
-proof fn lists_are_a_level<T: Owned + Copy>(
-  tree: Tree<T>,
-  skeleton: Tree<()>,
-  list: Tree<()>,
-  size: Size,
-) {
-  require list.node() == :list(size) and every item in list.children() { item is :leaf(_) }
-  claim has_lists(tree, skeleton, size) == has_levels(tree, skeleton, list)
-
-  if skeleton is :branch(mine) and tree is :branch(theirs) and mine.node == theirs.node {
-    prove every i, child in mine.children {
-      has_lists(theirs.children[i], child, size) == has_levels(theirs.children[i], child, list)
-    } by {
-      lists_are_a_level(theirs.children[i], child, list, size)
-    }
-  }
-}
-
-proof fn first_leaf_has_a_list<T: Owned + Copy>(tree: Tree<T>, skeleton: Tree<()>, size: Size) {
-  require has_lists(tree, skeleton, size) and skeleton.leaf_list().size > 0
-  claim at_first_leaf(skeleton, tree) == :list(size)
-
-  if skeleton is :branch(mine)
-      and mine.children.find_where(child => child.leaf_list().size > 0) is some(at) {
-    first_leaf_has_a_list(tree.children()[at], mine.children[at], size)
-  }
-}
-
-proof fn lists_are_a_nesting(lists: Tree<()>, skeleton: Tree<()>, list: Tree<()>, size: Size) {
-  require list.node() == :list(size) and every item in list.children() { item is :leaf(_) }
-  require has_lists(lists, skeleton, size)
-  claim is_nesting(lists, skeleton, list)
-
-  if skeleton is :branch(mine) and lists is :branch(theirs) {
-    prove every i, child in mine.children { is_nesting(theirs.children[i], child, list) } by {
-      lists_are_a_nesting(theirs.children[i], child, list, size)
-    }
-  }
-}
-
-proof fn lists_disagree_alike<T: Owned + Copy>(
-  mismatch: Mismatch,
-  tree: Tree<T>,
-  skeleton: Tree<()>,
-  list: Tree<()>,
-  size: Size,
-) {
-  require list.node() == :list(size) and every item in list.children() { item is :leaf(_) }
-  require mismatch.is_first_against_levels(tree, skeleton, list)
-  claim every lists: Tree<()> {
-    if has_lists(lists, skeleton, size) { mismatch.is_first_between(lists, tree, :exact) }
-  } by {
-    if has_lists(lists, skeleton, size) and mismatch.expected is :node(node) {
-      lists_are_a_nesting(lists, skeleton, list, size)
-      nesting_disagrees_alike(
-        lists, skeleton, list, tree, mismatch.path.steps, node, mismatch.found,
-      )
-    }
-  }
-}
-
-proof fn same_lists_same_shape<T: Owned + Copy>(
-  lists: Tree<()>,
-  tree: Tree<T>,
-  skeleton: Tree<()>,
-  size: Int,
-) {
-  about has_lists(lists, skeleton, size), has_lists(tree, skeleton, size)
-
-  require has_lists(lists, skeleton, size) and has_lists(tree, skeleton, size)
-
-  claim same_shape(lists, tree)
-
-  if skeleton is :branch(mine) and lists is :branch(first) and tree is :branch(second) {
-    prove every i, child in mine.children { same_shape(first.children[i], second.children[i]) } by {
-      same_lists_same_shape(first.children[i], second.children[i], child, size)
-    }
-  }
-}
-
-// Only one tree has a given set of entries.
-proof fn entries_decide<T: Owned + Copy>(a: Tree<T>, b: Tree<T>) {
-  require a.node() is :map(keys) and every i, key in keys { b.has_entry(key, a.children()[i]) }
-  require b.node() is :map(keys) and every i, key in keys { a.has_entry(key, b.children()[i]) }
-  claim identical(a, b)
-
-  if a.node() is :map(mine) and b.node() is :map(theirs) {
-    same_members_sorted(mine.value, theirs.value, (x, y) => x < y)
-  }
-}
-
-proof fn keys_never_tie(a: MapKey, b: MapKey) { claim a < b or b < a or a == b }
-
-proof fn sizes_find_blocks(blocks: [List<Size>], sizes: [Size]) {
-  require sizes.size == blocks.size and every i, block in blocks { sizes[i] == block.size }
-
-  spec joined = blocks.flat_map(block => block)
-
-  claim sizes.sum() == joined.size
-  claim every i, block in blocks {
-    0 <= sizes[..i].sum() <= joined.size - sizes[i]
-      and joined[sizes[..i].sum()..sizes[..i].sum() + sizes[i]] == block
-  }
-
-  if blocks.size > 0 {
-    sizes_find_blocks(blocks[..blocks.size - 1], sizes[..sizes.size - 1])
-  }
-}
-
-proof fn blocks_share_nothing(blocks: [List<Size>], block_numbers: [Size]) {
-  require every block in blocks { block.strictly_sorted((a, b) => a < b) }
-  require every i, block in blocks {
-    every position in block { block_numbers.get(position) == i }
-  }
-
-  spec joined = blocks.flat_map(block => block)
-
-  claim joined.all_distinct(position => position)
-  claim every position in joined {
-    block_numbers.get(position) is some(i) and i < blocks.size and blocks[i].has(position)
-  }
-
-  claim every block in blocks {
-    every position in block { joined.has(position) }
-  }
-
-  if blocks.size > 0 {
-    blocks_share_nothing(blocks[..blocks.size - 1], block_numbers)
   }
 }

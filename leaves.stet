@@ -4,9 +4,11 @@
 pub module
 
 part scalars, discrete, read_back, comparing, keys, key_text
-part tree, shape, paths, mismatch, stretch, levels, sharing, stack, laws
+part tree, shape, paths, mismatch, stretch, levels, sharing, stack
 part nested, heap, weights
 part patterns, places, settings, selection, routes
+part laws, proofs/shapes, proofs/maps, proofs/stretching
+part proofs/transposing, proofs/stacking, proofs/selecting
 
 import json
 import scan { Scanner }
