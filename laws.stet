@@ -2,15 +2,7 @@
 // are in proofs/.
 part of leaves
 
-// Maps with the same entries give the very same tree, in whatever order those were inserted.
-pub proof fn insertion_order_is_ignored(a: Map<MapKey, Tree<F64>>, b: Map<MapKey, Tree<F64>>) {
-  require every key: MapKey { identical(a.get(key), b.get(key)) }
-  claim identical(in_key_order(a), in_key_order(b))
-
-  entries_decide(in_key_order(a), in_key_order(b))
-}
-
-// So do maps that are given to `Tree.map`, with keys of the caller's own type.
+// `Tree.map` gives the very same tree for maps with the same entries, however those were inserted.
 pub proof fn map_ignores_insertion_order<T: Owned + Copy, K: Key + AsKey>(
   a: Map<K, Tree<T>>,
   b: Map<K, Tree<T>>,
@@ -25,8 +17,8 @@ pub spec fn give_same_tree<T: Leaf, V: Nested<T>>(a: V, b: V) -> Bool {
   Tree<T>.of(a) returns _ and Tree<T>.of(b) returns _ and identical(Tree<T>.of(a), Tree<T>.of(b))
 }
 
-// And so do those that are given to `Tree.of`. Their values only have to give the same trees, so
-// they may be maps in different orders too.
+// So does `Tree.of`. There the values only have to give the same trees, so they may be maps in
+// different orders too.
 pub proof fn converting_ignores_insertion_order<T: Leaf, K: Key + AsKey, V: Nested<T>>(
   a: Map<K, V>,
   b: Map<K, V>,
