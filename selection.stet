@@ -9,13 +9,25 @@ pub type SelectionOrder =
 // Some of a shape's leaves. It serves every tree of that shape, whatever the type of its leaves.
 pub type Selection {
   shape: Shape,
-  mask: Tree<Bool>,  // Stretched over the shape, this is true at each selected leaf.
+  // The same choice as `positions`, as a shallow tree. It lets `paths` pass over a branch where
+  // nothing is selected. Positions alone would have it count the leaves of the whole shape.
+  mask: Tree<Bool>,
   pub readonly positions: List<Size>,  // Where those are among all the leaves, block by block.
   pub readonly block_sizes: List<Size>,
 }
   claim @positions.all_distinct(position => position)
   claim every position in @positions { position < @shape.leaf_count }
   claim @block_sizes.sum() == @positions.size
+  claim @shape.is_same_choice(@mask, @positions)
+
+// Whether the mask stretches over this shape, and is then true at just these positions.
+spec fn Shape.is_same_choice(self, mask: Tree<Bool>, positions: [Size]) -> Bool {
+  fits(@skeleton, mask, :prefix) and every route: [Int] {
+    if @skeleton.leaf_position(route) is some(position) {
+      0 <= position < @leaf_count and mask.value_along(route) == positions.has(position)
+    }
+  }
+}
 
 // The positions in one block, as a caller finds them from the blocks' sizes.
 pub spec fn Selection.block(self, number: Int) -> [Size] {
@@ -137,6 +149,7 @@ fn Selection.in_blocks(
 ) -> Selection {
   proved require positions.strictly_sorted((a, b) => a < b)
   proved require every position in positions { position < shape.leaf_count }
+  proved require shape.is_same_choice(mask, positions)
   proved require block_numbers.size == shape.leaf_count
   claim identical(result.shape, shape) and result.block_sizes.size == block_count
   claim every position: Size { result.positions.has(position) == positions.has(position) }
@@ -185,15 +198,16 @@ pub fn Selection.count(self) -> Size { @positions.size }
 
 // The path of the leaf at each of the selection's positions.
 pub fn Selection.paths(self) -> List<TreePath> {
-  var in_leaf_order = @shape.paths_where(@mask)
+  in_leaf_order = @shape.paths_where(@mask)
   if @block_sizes.size == 1 { return in_leaf_order }
 
-  // No position is repeated, so each path can be moved instead of copied.
-  ascending = @positions.sorted()
-  @positions.map(position => {
-    rank = ascending.partition_point(each => each < position)
-    replace(edit in_leaf_order[rank], TreePath {})
-  })
+  // For each of those leaves, this is its index in `positions`.
+  var indexes = List.filled_by(@count(), index => index)
+  indexes.sort_by(index => @positions[index])
+
+  var paths = List.filled(@count(), TreePath {})
+  for at, path in take in_leaf_order { paths[indexes[at]] = path }
+  paths
 }
 
 // Whether `values` are the tree's selected leaves.
