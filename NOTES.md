@@ -21,8 +21,8 @@
     within README.md's [limits of the read-back check](README.md#the-read-back-check). A record with
     private fields opts in to that check.
 13. Converting back never pays for one large item many times over, and nor does unstacking for a
-    branch with no leaves, within README.md's [limits on large items](README.md#large-items-in-arrays).
-    A leaf with private fields opts in to being weighed.
+    branch with no leaves, within README.md's [limits on large
+    items](README.md#large-items-in-arrays). A leaf with private fields opts in to being weighed.
 
 ## Other rules
 
