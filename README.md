@@ -146,8 +146,8 @@ These are proved for every tree and shape:
 - **Swapping levels.** `transpose`, `stack` and `unstack` put each leaf in its swapped place.
   Transposing back or unstacking gives what you started with.
 - **Taking and putting.** A selection never has a position twice. `take_from` gives the leaves at its
-  positions, in order, and `put_into` changes just those, or refuses the wrong number of values. Each
-  undoes the other.
+  positions, in order, and `put_into` changes just those, or refuses the wrong number of values.
+  Taking again gives the values that were put, and putting back what was taken gives the same tree.
 
 Reading a pattern, finding its places and deciding whether to refuse it are only tested. If those
 are right, then it's proved that `select` gives exactly the leaves and the blocks that are described
@@ -219,8 +219,8 @@ something.
 - A tree so deep that it overflows the stack panics. Natively, 100,000 levels worked and a million
   didn't.
 - Building a refusal's path takes time that grows with the square of the depth. It took 0.4 s at
-  25,000 levels, and 11 s at 100,000. Printing a tree grows in the same way, but took 0.04 s and 0.7
-  s.
+  25,000 levels, and 11 s at 100,000. Printing a tree grows in the same way, but took only 0.04 s
+  and 0.7 s.
 - Large arrays don't limit the depth of a record that holds itself in a `Box<State>`, a
   `Frozen<State>` or a `List<State>`. `to` read 1,000 states of 512 by 512, 100 patches of 1,024 by
   1,024, and 130,000 states of 16 by 16. In the types below, each level keeps its arrays on the stack,
